@@ -29,19 +29,19 @@ table may_hold(parent: Kind?, child: Kind) -> Bool {
 }
 
 // Every label but `valid` names the first flaw that a reader meets.
-pub table Label    | meaning: Str {
-  valid            | "valid"
-  no_header        | "invalid: it is shorter than a header"
-  wrong_length     | "invalid: its declared length isn't its byte count"
-  short_record     | "invalid: a record is too short for its header and fields"
-  overrun          | "invalid: a record runs past the end of its parent"
-  unknown_kind     | "invalid: a record is of an unknown kind"
-  misplaced        | "invalid: a record is where its kind may not be"
-  too_deep         | "invalid: its records nest too deeply"
-  wrong_count      | "invalid: a record's count isn't its number of children"
-  bad_utf8         | "invalid: a string isn't UTF-8"
-  nul_in_string    | "invalid: a string has a NUL"
-  wrong_char_count | "invalid: a string's count isn't its number of characters"
+pub table Label    | phrase: Str {
+  valid            | "a valid descriptor"
+  no_header        | "a descriptor that is shorter than a header"
+  wrong_length     | "a descriptor whose declared length isn't its byte count"
+  short_record     | "a descriptor with a record that is too short for its header and fields"
+  overrun          | "a descriptor with a record that runs past the end of its parent"
+  unknown_kind     | "a descriptor with a record of an unknown kind"
+  misplaced        | "a descriptor with a record where its kind may not be"
+  too_deep         | "a descriptor whose records nest too deeply"
+  wrong_count      | "a descriptor with a wrong count of children"
+  bad_utf8         | "a descriptor with a string that isn't UTF-8"
+  nul_in_string    | "a descriptor with a NUL in a string"
+  wrong_char_count | "a descriptor with a wrong count of characters"
 }
 
 // Judges the bytes alone, and not the mutations that made them, since those may cancel out.

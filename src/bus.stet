@@ -1,0 +1,149 @@
+// Simulates attaches. Each takes an address from the pool, and holds it for as long as its own copy
+// of the parser runs.
+import children { Children }
+import cli
+import exec
+import tasks
+import ./pool { Address, Lease, Pool }
+import ./verdict { Outcome }
+
+pub data Setup {
+  parser: cli.Setting,
+  jobs: Size,
+  addresses: Address,
+  timeout: Duration,
+  shows_output: Bool = false,
+}
+
+// `tag` is the number that the caller gave the attach.
+pub data Ended { tag: Int, address: Address, outcome: Outcome }
+
+// Why the bus can't go on. None of these says anything about a descriptor.
+pub type Halt = interrupted | cannot_run(reason: LogLine)
+
+pub Halt is Shown {
+  fn text(self) -> LogLine {
+    match self {
+      :interrupted => "interrupted"
+      :cannot_run(reason) => "can't run the parser: {reason}"
+    }
+  }
+}
+
+type Attach { tag: Int, lease: Lease }
+
+pub type Bus {
+  setup: Setup,
+  pool: Pool,
+  parsers: Children<Address>,
+  attaches: Map<Address, Attach>,
+  // A parser only gets its descriptor in `wait`, so its time mustn't begin to run before then.
+  untimed: List<Address> = [],
+}
+
+// Runs `work` on a new bus. However that ends, no parser is left running and no address is held.
+pub fn with_bus(setup: Setup, work: fn(edit Bus) fails Halt) {
+  var bus = Bus {
+    setup,
+    pool: Pool.new(setup.addresses),
+    parsers: Children.new(0),
+    attaches: Map(),
+  }
+
+  work(edit bus) catch halt {
+    bus.shut_down()
+    fail halt
+  }
+
+  bus.shut_down()
+}
+
+fn Bus.shut_down(take self) {
+  @parsers.stop_all()
+  for _, attach in take @attaches { @pool.release(take attach.lease) }
+}
+
+pub fn Bus.is_idle(self) -> Bool { @attaches.size == 0 }
+
+// Returns an address at which another attach can begin now, if there is one.
+pub fn Bus.vacancy(self) -> Address? {
+  if @attaches.size < @setup.jobs { @pool.vacancy() } else { none }
+}
+
+pub fn Bus.has_room_at(self, address: Address) -> Bool {
+  @attaches.size < @setup.jobs and not @pool.is_held(address)
+}
+
+// Starts a parser on the descriptor. A later `wait` says how it ended, or that it couldn't start.
+pub fn Bus.attach(edit self, tag: Int, address: Address, descriptor: [u8]) {
+  require @has_room_at(address)
+
+  lease = @pool.claim_address(address) else panic("there is room at this address")
+  if @attaches.put(address, Attach { tag, lease }) is not none {
+    panic("an address has two leases")
+  }
+
+  if not @parsers.add(address, @start_parser(address)) { panic("an address has two parsers") }
+
+  // A parser that didn't start has no input, and `wait` reports that.
+  if @parsers.send(address, descriptor) is :full { panic("a new parser has nothing queued") }
+  @parsers.close(address)
+  @untimed.push(address)
+}
+
+fn Bus.start_parser(self, address: Address) -> exec.StartResult {
+  options = exec.Start {
+    input: :pipe,
+    input_permit: exec.any_input(),
+    output: if @setup.shows_output { :inherit } else { :discard },
+    error: if @setup.shows_output { :inherit } else { :discard },
+    // A parser only counts as ended once all that it started is gone too.
+    group: :tree(0s),
+    // A run may crash the parser thousands of times.
+    limits: [exec.ResourceLimit { resource: :core, soft: 0, hard: 0 }],
+  }
+
+  exec.start("{@setup.parser.setting()} {address}", options)
+}
+
+// Waits for parsers to end, and configures or releases their addresses.
+pub fn Bus.wait(edit self) -> List<Ended> {
+  require not @is_idle()
+
+  while @untimed.pop() is some(address) { @parsers.set_time_limit(address, @setup.timeout) }
+  @parsers.wait()
+  if tasks.is_canceled() { fail Halt.interrupted }
+
+  var ended = List<Ended>()
+  while @parsers.next() is some(event) {
+    if event is :exited(address, run) { ended.push(@settle(address, outcome_of(run))) }
+  }
+
+  ended
+}
+
+fn Bus.settle(edit self, address: Address, outcome: Outcome) -> Ended {
+  // A device keeps its address exactly when the parser configured it.
+  claim (Pool.configure called) == (outcome is :configured)
+  claim (Pool.release called) == (outcome is not :configured)
+
+  Attach { tag, lease } = @attaches.swap_remove(address) else panic("each parser has an attach")
+  if outcome is :configured { @pool.configure(take lease) } else { @pool.release(take lease) }
+  Ended { tag, address, outcome }
+}
+
+fn outcome_of(run: exec.RunResult) -> Outcome {
+  match run.status {
+    :exited(code) => Outcome.of_exit_code(code)
+    :killed(signal) => :killed(signal)
+    // Its address can't safely go to another attach, so there must be no more of them.
+    :timed_out if run.stop_result is some(:timed_out) =>
+      fail Halt.cannot_run("a copy that hung couldn't be killed")
+    :timed_out => :hung
+    :canceled => fail Halt.interrupted
+    :not_runnable => fail Halt.cannot_run("it isn't a program")
+    :needs_terminal => fail Halt.cannot_run("it tried to use the terminal")
+    :failed(cause) => fail Halt.cannot_run("{cause}")
+    :too_large => panic("a parser's output isn't read")
+  }
+}

@@ -1,0 +1,115 @@
+// The parsers here are scripts in simulated time, and each address has its own.
+import exec { FakeExec, FakeStreams, Script, Scripts }
+import net
+import system { FakeEnv }
+import ./audit { Audit }
+import ./pool { Ledger }
+
+fn parsers() -> FakeExec {
+  var fake = FakeExec.new()
+  fake.register("parser", Script { steps: [:read_to_end, :sleep(3s)] }, ["1"])
+  fake.register("parser", Script { steps: [:read_to_end, :sleep(2s)], code: 65 }, ["2"])
+  fake.register("parser", Script { steps: [:sleep(1s)], code: 1 }, ["3"])
+  fake.register("parser", Script { steps: [:sleep(1h)], ignores_signals: true }, ["4"])
+  fake
+}
+
+with Env = FakeEnv { vars: Map(), arguments: ["--parser", "parser"] },
+  Exec, Scripts = parsers(),
+  Net = FakeStreams.new(),
+  Ledger = Audit.new()
+
+data Arguments { parser: cli.Setting }
+
+Arguments is cli.Cli
+
+fn setup(jobs: Size, addresses: Address) -> Setup {
+  arguments = cli.read<Arguments>("test") catch e { panic("{e}") }
+  Setup { parser: arguments.parser, jobs, addresses, timeout: 10s }
+}
+
+// Runs that many attaches, as many at once as there is room for.
+fn attach_many(count: Int, jobs: Size = 4, addresses: Address = 4) -> List<Ended> {
+  var ended = List<Ended>(), started = 0
+  with_bus(setup(jobs, addresses), (edit bus) => {
+    while ended.size < count {
+      while started < count and bus.vacancy() is some(address) {
+        started += 1
+        bus.attach(started, address, "descriptor {started}".bytes)
+      }
+
+      ended.append(bus.wait())
+    }
+  })
+
+  ended
+}
+
+test "parsers run at once, and only one that configures its device keeps the address" {
+  start = Clock.monotonic()
+  expect attach_many(4).map(each => (each.tag, each.outcome))
+    == [(3, :exited(1)), (2, :rejected), (1, :configured), (4, :hung)]
+  expect Clock.monotonic() - start < 11s
+  expect Exec.stdin_of(1) == "descriptor 2"
+  expect Ledger.configured.calls.map(call => call.args.address) == [1]
+  expect Ledger.released.calls.map(call => call.args.address) == [3, 2, 4]
+}
+
+// Each address's script ends in its own way, which tells whose process an exit was.
+fn has_exited(address: Int) -> Bool {
+  match address {
+    1 => Exec.wait returned :exited(0)
+    2 => Exec.wait returned :exited(65)
+    3 => Exec.wait returned :exited(1)
+    else => Exec.wait returned :killed(9)
+  }
+}
+
+test "an address is released or configured only after its parser has exited" {
+  _ = attach_many(4)
+  expect Ledger.releases == 3 and Ledger.configurations == 1
+  expect before Ledger.released(address) { has_exited(address) }
+  expect before Ledger.configured(address) { has_exited(address) }
+}
+
+test "an interruption kills the parsers before it releases their addresses" {
+  expect tasks.limit_waits(500ms, () => attach_many(4)) fails :interrupted
+  expect Ledger.releases == 4 and Ledger.problems().is_empty()
+
+  exits = Exec.wait.calls.count(call => call.result is some(:killed(9)))
+  expect exits >= 4
+  expect before Ledger.released(_) {
+    Exec.wait.calls.count(call => call.result is some(:killed(9))) == exits
+  }
+}
+
+test "a parser that can't be run halts the bus, and leaks no address" {
+  Exec.register("parser", Script { runnable: false }, ["3"])
+  expect attach_many(9) fails :cannot_run(_)
+  expect Ledger.claims == 4 and Ledger.problems().is_empty()
+}
+
+test "the jobs and the pool both limit how many parsers run at once" {
+  (jobs, addresses) = each((2, 4), (9, 2))
+  expect attach_many(20, jobs, addresses).size == 20
+  expect before Ledger.claimed(_) {
+    Ledger.claimed.calls.size - Ledger.configured.calls.size - Ledger.released.calls.size < 2
+  }
+}
+
+test "a parser's time doesn't run while the fuzzer is too busy to send its descriptor" {
+  with_bus(setup(1, 1), (edit bus) => {
+    bus.attach(1, 1, "descriptor".bytes)
+    _ = tasks.sleep(1m)
+    expect bus.wait().map(ended => ended.outcome) == [:configured]
+  })
+}
+
+test "whatever fails, every address ends configured or released" {
+  simulate(() => {
+    _ = attach_many(12, jobs: 3) catch _ { [] }
+  })
+
+  expect Ledger.problems().is_empty()
+  expect Ledger.claims == Ledger.configurations + Ledger.releases
+}
