@@ -39,6 +39,10 @@ test "a number that is out of range is refused" with scenarios {
     for arguments in ["generate 1 0", "generate -1 1", "generate 18446744073709551616 1"] {
       expect run_command(arguments).exit_code == 2
     }
+
+    for option in ["--cases 0", "--jobs 0", "--addresses 0", "--addresses 128", "--timeout 0s"] {
+      expect run_command("run --parser correct {option}").exit_code == 2
+    }
   })
 }
 
@@ -70,5 +74,49 @@ test "a missing file or parser isn't a finding" with scenarios {
       exit_code: 2,
       stderr: "busfuzz: can't run the parser: no such file or folder\n",
     }
+  })
+}
+
+fn count_labeled(label: descriptor.Label, seed: u64, cases: Size) -> Int {
+  List.filled_by(cases, at => generator.generate(seed, at + 1)).count(case => case.label == label)
+}
+
+test "a correct parser has no findings, even with more good devices than addresses" with scenarios {
+  with_tool(() => {
+    valid = count_labeled(:valid, 1, 60)
+    result = run_command("run --parser correct --seed 1 --cases 60 --addresses 3")
+    expect result.exit_code == 0 and valid > 3
+    [seed, tried, findings, addresses, audit] = result.stdout.lines() else panic("{result.stdout}")
+    expect seed == "seed 1" and findings == "0 findings"
+    expect tried == "tried 60 cases, {valid} of them valid"
+    expect addresses == "addresses: 60 claimed = {valid} configured + {60 - valid} released"
+    expect audit.starts_with("audit passed")
+  })
+}
+
+fn failures_in(output: Str) -> List<Str> {
+  output.lines().filter_map(line => line.strip_prefix("FAILED: ")).sorted()
+}
+
+test "crashes, hangs and wrong answers are all findings" with scenarios {
+  with_tool(() => {
+    buggy = run_command("run --parser buggy --seed 1 --cases 40")
+    expect buggy.exit_code == 1 and buggy.stdout.contains("audit passed")
+    expect failures_in(buggy.stdout) == [
+      "crashed with exit code 70 on a descriptor with a string that isn't UTF-8",
+      "hung on a descriptor whose records nest too deeply",
+    ]
+    expect failures_in(run_command("run --parser lenient --seed 1 --cases 40").stdout)
+      == ["configured a descriptor whose declared length isn't its byte count"]
+    expect failures_in(run_command("run --parser strict --seed 1 --cases 40").stdout)
+      == ["rejected a valid descriptor"]
+  })
+}
+
+test "a run without a seed prints one that repeats it" with scenarios {
+  with_tool(() => {
+    first = run_command("run --parser lenient --cases 20 --jobs 1")
+    expect run_command("run --parser lenient --cases 20 --jobs 1 --{first.stdout.lines()[0]}")
+      == first
   })
 }
