@@ -1,0 +1,94 @@
+// Shrinks one failing descriptor. It runs nothing itself: its owner runs the parser on `candidate`
+// and reports the outcome, until the shrinker is done.
+import ./cuts { Cuts }
+import ./descriptor { label }
+import ./verdict { Outcome, Verdict, judge }
+
+// Once no cut helps, the smallest descriptor is run again. If it then fails in the same way it is
+// `minimal`. Otherwise the failure is `unrepeatable`, and may have been the machine's doing.
+pub type Stage = shrinking | confirming | minimal | unrepeatable
+
+pub type Shrinker {
+  pub readonly verdict: Verdict,
+  pub readonly smallest: List<u8>,
+  pub readonly candidate: List<u8>,
+  pub readonly stage: Stage,
+  proposer: Proposer,
+}
+  claim label(@smallest) == @verdict.label and label(@candidate) == @verdict.label
+  claim if @stage is :shrinking {
+    @candidate.size < @smallest.size
+  } else {
+    @candidate == @smallest
+  }
+
+// Starts from a descriptor on which the parser has ended with `outcome`.
+pub fn Shrinker.new(bytes: [u8], outcome: Outcome) -> Shrinker {
+  claim result.smallest == bytes and result.verdict == judge(bytes, outcome)
+  claim not result.is_done()
+
+  var proposer = Proposer { cuts: Cuts.of(bytes) }
+  (stage, candidate) = proposer.next_step(bytes)
+  Shrinker { verdict: judge(bytes, outcome), smallest: bytes, candidate, stage, proposer }
+}
+
+pub fn Shrinker.is_done(self) -> Bool { @stage is :minimal | :unrepeatable }
+
+// Takes the parser's outcome on `candidate`.
+pub fn Shrinker.report(edit self, outcome: Outcome) {
+  require not @is_done()
+
+  // A descriptor takes the place of the smallest exactly when it fails in the same way.
+  claim @verdict == old @verdict
+  claim @smallest
+    == if judge(old @candidate, outcome) == @verdict { old @candidate } else { old @smallest }
+
+  // A reproducer is only called minimal when the parser has just failed in that way on it.
+  claim if @stage is :minimal { @smallest == old @candidate and outcome == @verdict.outcome }
+
+  is_same = outcome == @verdict.outcome
+  if @stage is :confirming {
+    @stage = if is_same { :minimal } else { :unrepeatable }
+    return
+  }
+
+  if is_same {
+    @smallest = @candidate
+    @proposer.move_to(@smallest)
+  }
+
+  (@stage, @candidate) = @proposer.next_step(@smallest)
+}
+
+// Goes round the cuts of the smallest descriptor. After a success it carries on from the same
+// place, since the cuts before it have just failed, and it stops after a whole round of failures.
+type Proposer {
+  cuts: Cuts,
+  position: Size = 0,
+  misses: Size = 0,
+  seen: Set<List<u8>> = Set(),  // Many cuts give the same bytes.
+}
+
+fn Proposer.move_to(edit self, smallest: [u8]) {
+  self = Proposer { cuts: Cuts.of(smallest), position: @position }
+}
+
+fn Proposer.next_step(edit self, smallest: [u8]) -> (Stage, List<u8>) {
+  claim label(result.1) == label(smallest)
+  claim (result.0 is :shrinking and result.1.size < smallest.size)
+    or (result.0 is :confirming and result.1 == smallest)
+
+  wanted = label(smallest)
+  while @misses < @cuts.count() {
+    if @position >= @cuts.count() { @position = 0 }
+    bytes = @cuts.apply(@position)
+    if bytes.size < smallest.size and label(bytes) == wanted and @seen.add(bytes) {
+      return (:shrinking, bytes)
+    }
+
+    @position += 1
+    @misses += 1
+  }
+
+  (:confirming, copy smallest)
+}

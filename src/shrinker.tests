@@ -1,0 +1,70 @@
+import ./generator { generate }
+import ./samples { device, endpoint, function, keyboard, nested, record, string }
+
+fn shrink(bytes: [u8], parser: fn([u8]) -> Outcome) -> Shrinker {
+  var shrinker = Shrinker.new(bytes, parser(bytes))
+  while not shrinker.is_done() { shrinker.report(parser(shrinker.candidate)) }
+  shrinker
+}
+
+fn crash_if(condition: Bool) -> Outcome {
+  if condition { :killed(11) } else { :rejected }
+}
+
+test "only the character that matters is left" {
+  shrunk = shrink(keyboard(), bytes => crash_if(bytes.contains("é")))
+  expect shrunk.smallest == device([string("é")]) and shrunk.stage == :minimal
+}
+
+test "a long string and a deep nest shrink to the size that matters" {
+  long = device([function([endpoint()]), string("a".repeat(200))])
+  expect shrink(long, bytes => crash_if(bytes.contains("a".repeat(33)))).smallest
+    == device([string("a".repeat(33))])
+
+  // Seven functions are the least that can put the header of another record at depth 9.
+  deep = device([string("x"), nested(250, endpoint())])
+  expect shrink(deep, _ => :hung).smallest.size == 8 + 7 * 5 + 4
+}
+
+test "a count that has wrapped keeps all its children" {
+  endpoints = List.filled(256, endpoint()).join([])
+  crowd = record(2, 0, concat([[9], endpoints]))
+  shrunk = shrink(device([string("x"), crowd]), bytes => crash_if(bytes.contains(endpoints)))
+  expect shrunk.smallest == device([crowd])
+}
+
+test "one crash doesn't shrink into another" {
+  bytes = device([string("abc"), record(4, 3, ['a', 0xff, 'c'])])
+
+  // A shorter descriptor gets another signal.
+  by_signal = shrink(bytes, tried => :killed(if tried.contains("abc") { 11 } else { 6 }))
+  expect by_signal.smallest.contains("abc")
+
+  // An empty one gets the same signal, but has another flaw.
+  by_label = shrink(bytes, _ => :killed(11)).smallest
+  expect label(by_label) == :bad_utf8 and by_label.size == 13
+}
+
+test "a failure that doesn't come again isn't called minimal" {
+  var shrinker = Shrinker.new(keyboard(), :hung)
+  while not shrinker.is_done() { shrinker.report(:configured) }
+  expect shrinker.stage == :unrepeatable and shrinker.smallest == keyboard()
+}
+
+test "an empty descriptor is already minimal" { expect shrink([], _ => :hung).stage == :minimal }
+
+// A parser whose outcome depends on how often one byte occurs.
+fn counting_parser(bytes: [u8], trigger: u8) -> Outcome {
+  :exited(min(bytes.count(byte => byte == trigger), 3) + 1)
+}
+
+test "a reproducer fails as its case did, and has no byte to spare" (seed: u64, trigger: u8) {
+  bytes = generate(seed, 1).bytes
+  wanted = judge(bytes, counting_parser(bytes, trigger))
+  smallest = shrink(bytes, tried => counting_parser(tried, trigger)).smallest
+  expect judge(smallest, counting_parser(smallest, trigger)) == wanted
+  for at in 0..smallest.size {
+    shorter = concat([smallest[..at], smallest[at + 1..]])
+    expect judge(shorter, counting_parser(shorter, trigger)) != wanted
+  }
+}
