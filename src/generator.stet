@@ -10,7 +10,7 @@ pub type CaseNumber = Int where it >= 1, "has to be at least 1"
 
 pub type Mutation =
   | false_length
-  | missing_fields
+  | short_body
   | cut_short
   | padding
   | deep_nesting
@@ -71,7 +71,7 @@ fn mutate_records(edit outline: Draft, edit rng: Rng, mutation: Mutation) {
     } else {
       :fixed(pick(edit rng, [u16(0), 0, 1, 3, 4, 0xff, 0x7fff, 0x8000, 0xffff]))
     }
-    :missing_fields => {
+    :short_body => {
       edit body = outline.records[at].body
       if not body.is_empty() { body.truncate(rng.below(body.size)) }
     }

@@ -3,6 +3,7 @@ import cli
 import io
 import ./audit { Audit }
 import ./bus { Halt, Setup, with_bus }
+import ./findings { Finding, shrink_all }
 import ./generator { CaseNumber }
 import ./pool { Address, Ledger }
 import ./search { Search }
@@ -21,6 +22,7 @@ data Run {
   jobs: Count = 4,         // how many copies of the parser to run at once
   addresses: Address = 8,  // how many bus addresses the pool has
   timeout: Timeout = 1s,   // how long the parser may take before it counts as hung
+  out: cli.File?,          // the folder to save findings in, or else ./findings
 }
 
 data Replay {
@@ -33,7 +35,11 @@ type Count = Int where it >= 1, "has to be at least 1"
 type Timeout = Duration where it > 0s, "has to be more than 0s"
 
 Action is cli.Cli
-Run is cli.Cli { parser as "--parser PROGRAM", jobs as "-j --jobs" }
+
+Run is cli.Cli {
+  parser as "--parser PROGRAM", jobs as "-j --jobs", out as "-o --out FOLDER"
+}
+
 Replay is cli.Cli { parser as "--parser PROGRAM" }
 
 const exit_findings: u8 = 1
@@ -42,23 +48,30 @@ const exit_trouble: u8 = 2
 fn fuzz(options: Run) -> u8 {
   Run { parser, cases, jobs, addresses, timeout, .. } = options
   seed = options.seed else Random.bytes(8).load_le64(0)
+  folder: Path = if options.out is some(out) { out.path() } else { "findings" }
+
+  // A folder that can't be made should stop the run before it has any findings to lose.
+  io.make_folders(folder)
   Console.print("seed {seed}")
 
-  var search = Search.new(seed), audit = Audit.new()
+  var search = Search.new(seed), found = List<Finding>(), audit = Audit.new()
   with Ledger = edit audit {
-    with_bus(Setup { parser, jobs, addresses, timeout }, (edit bus) => search.run(edit bus, cases))
+    with_bus(Setup { parser, jobs, addresses, timeout }, (edit bus) => {
+      search.run(edit bus, cases)
+      Console.print("tried {search.tried.with_noun("case", "cases")}, {search.valid} of them valid")
+      found = search.failures().map(failure => Finding.new(failure))
+      shrink_all(edit found, edit bus)
+    })
   }
 
-  failures = search.failures()
-  Console.print("tried {search.tried.with_noun("case", "cases")}, {search.valid} of them valid")
-  for failure in failures {
-    Console.print("FAILED: {failure.verdict.describe()}")
-    Console.print("  {failure.count.with_noun("case", "cases")}, first case {failure.case.number}")
+  for finding in found {
+    Console.print(finding.summary())
+    Console.print("  {finding.save(folder).display()}")
   }
 
-  Console.print(failures.size.with_noun("finding", "findings"))
+  Console.print(found.size.with_noun("finding", "findings"))
   if not print_audit(audit, addresses) { return exit_trouble }
-  if failures.is_empty() { 0 } else { exit_findings }
+  if found.is_empty() { 0 } else { exit_findings }
 }
 
 // Returns whether every address is accounted for. Only a bug in the fuzzer can make that false.

@@ -1,7 +1,10 @@
 // These tests run the real main on a simulated machine.
+import codec
 import exec
 import tasks
-import server/scenarios { CommandResult, run_command, start_command, write_file }
+import server/scenarios {
+  CommandResult, read_file, read_file_bytes, run_command, start_command, write_file,
+}
 import ./descriptor
 import ./samples
 
@@ -12,6 +15,7 @@ fn parser(name: Str) -> u8 {
   match (name, label) {
     ("lenient", :wrong_length) => 0
     ("strict", _) => 65
+    ("third", _) if Env.args()[0] == "3" => 70
     ("buggy", :bad_utf8) => 70
     ("buggy", :too_deep) => {
       _ = tasks.sleep(24h)
@@ -118,5 +122,89 @@ test "a run without a seed prints one that repeats it" with scenarios {
     first = run_command("run --parser lenient --cases 20 --jobs 1")
     expect run_command("run --parser lenient --cases 20 --jobs 1 --{first.stdout.lines()[0]}")
       == first
+  })
+}
+
+fn saved_files(output: Str) -> List<Str> {
+  output.lines().map(line => line.trim()).filter(line => line.ends_with(".bin"))
+}
+
+test "a finding is saved as a minimal descriptor, with its seed" with scenarios {
+  with_tool(() => {
+    result = run_command("run --parser buggy --seed 1 --cases 40 --jobs 1 --out out/a")
+    expect result.stdout == """
+      seed 1
+      tried 40 cases, 12 of them valid
+      FAILED: crashed with exit code 70 on a descriptor with a string that isn't UTF-8
+        3 cases, first case 11 at address 5, shrunk from 49 bytes to 13
+        out/a/seed-1-case-11.bin
+      FAILED: hung on a descriptor whose records nest too deeply
+        2 cases, first case 21 at address 7, shrunk from 124 bytes to 47
+        out/a/seed-1-case-21.bin
+      2 findings
+      addresses: 50 claimed = 12 configured + 38 released
+      audit passed: 6 configured and 2 in the pool
+
+      """
+
+    bytes = read_file_bytes("out/a/seed-1-case-11.bin") else panic("it wasn't saved")
+    expect bytes.size == 13 and descriptor.label(bytes) == :bad_utf8
+    expect read_file("out/a/seed-1-case-11.txt") == """
+      failure: crashed with exit code 70 on a descriptor with a string that isn't UTF-8
+      seed: 1
+      case: 11
+      mutations: short_body
+      address: 5
+      reproducer: shrunk from 49 bytes to 13
+      hex: {codec.hex(bytes)}
+
+      """
+  })
+}
+
+test "each reproducer fails again in the same way" with scenarios {
+  with_tool(() => {
+    name = each("buggy", "lenient", "strict")
+    output = run_command("run --parser {name} --seed 2 --cases 60").stdout
+    replays = saved_files(output).map(file => run_command("replay {file} --parser {name}").stdout)
+    expect replays.size > 0 and failures_in(replays.join("")) == failures_in(output)
+  })
+}
+
+test "the findings don't depend on how many parsers run at once" with scenarios {
+  with_tool(() => {
+    run = "run --parser buggy --seed 3 --cases 60"
+    slow = saved_files(run_command("{run} -j 1 --addresses 1 -o slow").stdout)
+    fast = saved_files(run_command("{run} -j 16 --addresses 16 -o fast").stdout)
+    expect slow.size == 2
+      and slow.map(file => file.replace("slow", "fast")) == fast.map(file => copy file)
+    expect slow.map(file => read_file_bytes(file)) == fast.map(file => read_file_bytes(file))
+  })
+}
+
+test "a failure at one address is shrunk at that address" with scenarios {
+  with_tool(() => {
+    output = run_command("run --parser third --seed 1 --cases 4").stdout
+    [file] = saved_files(output) else panic("{output}")
+    expect output.contains("at address 3, shrunk from")
+    expect run_command("replay {file} --parser third --address 3").exit_code == 1
+    expect run_command("replay {file} --parser third").exit_code == 0
+  })
+}
+
+test "a failure that doesn't repeat is saved whole, and says so" with scenarios {
+  with_tool(() => {
+    Exec.register_once("correct", exec.Script { code: 9 })
+    result = run_command("run --parser correct --seed 1 --cases 5")
+    expect result.exit_code == 1 and result.stdout.contains("the failure didn't always repeat")
+    expect read_file_bytes("findings/seed-1-case-1.bin") == generator.generate(1, 1).bytes
+  })
+}
+
+test "a folder that can't be made stops the run before it begins" with scenarios {
+  with_tool(() => {
+    write_file("taken", "")
+    result = run_command("run --parser correct --out taken")
+    expect result.exit_code == 2 and result.stdout == ""
   })
 }
