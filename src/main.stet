@@ -1,12 +1,12 @@
 // busfuzz: a conformance fuzzer for the descriptor parsers of an invented hot-plug bus.
 import cli
 import io
+import sockets
 import ./audit { Audit }
-import ./bus { Halt, Setup, with_bus }
-import ./findings { Finding, shrink_all }
+import ./bus { Setup, with_bus }
+import ./campaign { Conclusion }
 import ./generator { CaseNumber }
 import ./pool { Address, Ledger }
-import ./search { Search }
 import ./verdict { Outcome }
 
 // Fuzzes a host's descriptor parser.
@@ -42,56 +42,14 @@ Run is cli.Cli {
 
 Replay is cli.Cli { parser as "--parser PROGRAM" }
 
-const exit_findings: u8 = 1
-const exit_trouble: u8 = 2
-
-fn fuzz(options: Run) -> u8 {
+fn fuzz(options: Run) -> Conclusion {
   Run { parser, cases, jobs, addresses, timeout, .. } = options
   seed = options.seed else Random.bytes(8).load_le64(0)
   folder: Path = if options.out is some(out) { out.path() } else { "findings" }
-
-  // A folder that can't be made should stop the run before it has any findings to lose.
-  io.make_folders(folder)
-  Console.print("seed {seed}")
-
-  var search = Search.new(seed), found = List<Finding>(), audit = Audit.new()
-  with Ledger = edit audit {
-    with_bus(Setup { parser, jobs, addresses, timeout }, (edit bus) => {
-      search.run(edit bus, cases)
-      Console.print("tried {search.tried.with_noun("case", "cases")}, {search.valid} of them valid")
-      found = search.failures().map(failure => Finding.new(failure))
-      shrink_all(edit found, edit bus)
-    })
-  }
-
-  for finding in found {
-    Console.print(finding.summary())
-    Console.print("  {finding.save(folder).display()}")
-  }
-
-  Console.print(found.size.with_noun("finding", "findings"))
-  if not print_audit(audit, addresses) { return exit_trouble }
-  if found.is_empty() { 0 } else { exit_findings }
+  campaign.run(Setup { parser, jobs, addresses, timeout }, seed, cases, folder)
 }
 
-// Returns whether every address is accounted for. Only a bug in the fuzzer can make that false.
-fn print_audit(audit: Audit, addresses: Address) -> Bool {
-  Console.print(
-    "addresses: {audit.claims} claimed = {audit.configurations} configured + {audit.releases} released"
-  )
-
-  problems = audit.problems()
-  for problem in problems { Console.print("AUDIT FAILED: {problem}") }
-  if problems.is_empty() {
-    Console.print(
-      "audit passed: {audit.devices()} configured and {addresses - audit.devices()} in the pool"
-    )
-  }
-
-  problems.is_empty()
-}
-
-fn replay(file: Path, options: Replay) -> u8 {
+fn replay(file: Path, options: Replay) -> Conclusion {
   Replay { parser, address, timeout } = options
   bytes = io.read(file)
   setup = Setup { parser, jobs: 1, addresses: address, timeout, shows_output: true }
@@ -105,21 +63,28 @@ fn replay(file: Path, options: Replay) -> u8 {
 
   result = verdict.judge(bytes, outcome else panic("the attach has ended"))
   Console.print("{if result.is_failure() { "FAILED" } else { "passed" }}: {result.describe()}")
-  if result.is_failure() { exit_findings } else { 0 }
+  if result.is_failure() { :failed } else { :passed }
 }
 
-fn perform(action: Action) -> u8 {
+fn perform(action: Action) -> Conclusion {
   match action {
     :run(options) => fuzz(options)
     :replay(file, options) => replay(file.path(), options)
     :generate(seed, number) => {
       io.write_stdout(generator.generate(seed, number).bytes)
-      0
+      :passed
     }
   }
 }
 
 fn main() -> u8 {
   action = cli.read<Action>("busfuzz") catch e { return cli.report(e) }
-  perform(action) catch e { io.report(exit_trouble, "busfuzz: {e}") }
+
+  // A signal cancels the work, which then needs time to kill its parsers and save its findings.
+  (exit_code, received) = sockets.until_signal([:int, :term, :hup], 15s, () => {
+    (perform(action).exit_code) catch e { io.report(Conclusion.trouble.exit_code, "busfuzz: {e}") }
+  })
+
+  if received is some(signal) { Signals.exit_with_signal(signal) }
+  exit_code
 }

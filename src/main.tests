@@ -208,3 +208,47 @@ test "a folder that can't be made stops the run before it begins" with scenarios
     expect result.exit_code == 2 and result.stdout == ""
   })
 }
+
+test "Ctrl-C saves what was found, and leaks no address" with scenarios {
+  with_tool(() => {
+    // The first hang takes a minute, so the signal comes during the search or the shrinking.
+    process = start_command("run --parser buggy --seed 1 --cases 40 --timeout 1m")
+    _ = tasks.sleep(each(30s, 90s))
+    process.signal(:int)
+    expect process.wait_for_exit(20s) == 130
+    expect process.stderr() == "busfuzz: interrupted\n"
+
+    output = process.stdout()
+    expect output.contains("partly shrunk") and output.contains("audit passed")
+    replays = saved_files(output).map(file => run_command("replay {file} --parser buggy").stdout)
+    expect replays.size > 0 and failures_in(replays.join("")) == failures_in(output)
+  })
+}
+
+test "a parser that can't be run is trouble, and the addresses are still audited" with scenarios {
+  with_tool(() => {
+    Exec.only_scripts = true
+    expect run_command("run --parser gone --seed 1") == CommandResult {
+      exit_code: 2,
+      stdout: """
+        seed 1
+        tried 0 cases, 0 of them valid
+        0 findings
+        addresses: 4 claimed = 0 configured + 4 released
+        audit passed: 0 configured and 8 in the pool
+
+        """,
+      stderr: "busfuzz: can't run the parser: no such file or folder\n",
+    }
+  })
+}
+
+test "a finding that can't be saved is trouble, and the others are still saved" with scenarios {
+  with_tool(() => {
+    write_file("findings/seed-1-case-11.bin/in-the-way", "")
+    result = run_command("run --parser buggy --seed 1 --cases 40")
+    expect result.exit_code == 2 and failures_in(result.stdout).size == 2
+    expect saved_files(result.stdout).size == 1
+    expect read_file_bytes("findings/seed-1-case-21.bin") is not none
+  })
+}

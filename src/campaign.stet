@@ -1,0 +1,75 @@
+// A whole run: the search, the shrinking, the report and the audit.
+import io
+import ./audit { Audit }
+import ./bus { Bus, Halt, Setup, with_bus }
+import ./findings { Finding, shrink_all }
+import ./pool { Address, Ledger }
+import ./search { Search }
+
+// `trouble` means that the run wasn't whole, whatever it found.
+pub table Conclusion | exit_code: u8 {
+  passed             | 0
+  failed             | 1
+  trouble            | 2
+}
+
+// Even if the bus halts, this saves what was found until then, and audits the addresses.
+pub fn run(setup: Setup, seed: u64, cases: Int, folder: Path) -> Conclusion {
+  // A folder that can't be made should stop the run before it has any findings to lose.
+  io.make_folders(folder)
+  Console.print("seed {seed}")
+
+  var found = List<Finding>(), audit = Audit.new(), is_whole = true
+  with Ledger = edit audit {
+    with_bus(setup, (edit bus) => explore(edit bus, seed, cases, edit found)) catch halt {
+      Log.line("busfuzz: {halt}")
+      is_whole = false
+    }
+  }
+
+  is_saved = as_cleanup(() => report(found, folder))
+  is_balanced = print_audit(audit, setup.addresses)
+  if not (is_whole and is_saved and is_balanced) { return :trouble }
+  if found.is_empty() { :passed } else { :failed }
+}
+
+fn explore(edit bus: Bus, seed: u64, cases: Int, edit found: List<Finding>) {
+  var search = Search.new(seed), halt: Halt? = none
+  search.run(edit bus, cases) catch reason { halt = reason }
+  Console.print("tried {search.tried.with_noun("case", "cases")}, {search.valid} of them valid")
+  found = search.failures().map(failure => Finding.new(failure))
+  if halt is some(reason) { fail reason }
+  shrink_all(edit found, edit bus)
+}
+
+// Prints and saves the findings, and returns whether all were saved.
+fn report(found: [Finding], folder: Path) -> Bool {
+  var is_saved = true
+  for finding in found {
+    Console.print(finding.summary())
+    file = finding.save(folder) catch e {
+      Log.line("busfuzz: {e}")
+      is_saved = false
+      continue
+    }
+
+    Console.print("  {file.display()}")
+  }
+
+  Console.print(found.size.with_noun("finding", "findings"))
+  is_saved
+}
+
+// Returns whether every address is accounted for. Only a bug in the fuzzer can make that false.
+fn print_audit(audit: Audit, addresses: Address) -> Bool {
+  endings = "{audit.configurations} configured + {audit.releases} released"
+  Console.print("addresses: {audit.claims} claimed = {endings}")
+
+  problems = audit.problems()
+  for problem in problems { Console.print("AUDIT FAILED: {problem}") }
+  if not problems.is_empty() { return false }
+
+  devices = audit.devices()
+  Console.print("audit passed: {devices} configured and {addresses - devices} in the pool")
+  true
+}
