@@ -36,7 +36,8 @@ pub fn run(setup: Setup, seed: u64, cases: Int, folder: Path) -> Conclusion {
 fn explore(edit bus: Bus, seed: u64, cases: Int, edit found: List<Finding>) {
   var search = Search.new(seed), halt: Halt? = none
   search.run(edit bus, cases) catch reason { halt = reason }
-  Console.print("tried {search.tried.with_noun("case", "cases")}, {search.valid} of them valid")
+  tried = search.tried.with_noun("case", "cases")
+  Console.print("tried {tried}, {search.valid.with_commas()} of them valid")
   found = search.failures().map(failure => Finding.new(failure))
   if halt is some(reason) { fail reason }
   shrink_all(edit found, edit bus)
@@ -62,8 +63,10 @@ fn report(found: [Finding], folder: Path) -> Bool {
 
 // Returns whether every address is accounted for. Only a bug in the fuzzer can make that false.
 fn print_audit(audit: Audit, addresses: Address) -> Bool {
-  endings = "{audit.configurations} configured + {audit.releases} released"
-  Console.print("addresses: {audit.claims} claimed = {endings}")
+  claimed = audit.claims.with_commas()
+  configured = audit.configurations.with_commas()
+  released = audit.releases.with_commas()
+  Console.print("addresses: {claimed} claimed = {configured} configured + {released} released")
 
   problems = audit.problems()
   for problem in problems { Console.print("AUDIT FAILED: {problem}") }

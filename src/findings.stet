@@ -37,9 +37,11 @@ fn Finding.reproducer(self) -> [u8] {
 
 fn Finding.shrinking(self) -> Text {
   original = @failure.case.bytes.size.with_noun("byte", "bytes")
+  size = @reproducer().size.with_commas()
   match @shrinker.stage {
-    :minimal => "shrunk from {original} to {@reproducer().size}"
-    :shrinking | :confirming => "partly shrunk from {original} to {@reproducer().size}"
+    :minimal if @reproducer() == @failure.case.bytes => "already minimal at {original}"
+    :minimal => "shrunk from {original} to {size}"
+    :shrinking | :confirming => "partly shrunk from {original} to {size}"
     :unrepeatable => "left at {original}, since the failure didn't always repeat"
   }
 }

@@ -15,6 +15,7 @@ fn parser(name: Str) -> u8 {
   match (name, label) {
     ("lenient", :wrong_length) => 0
     ("strict", _) => 65
+    ("fussy", _) if bytes == generator.generate(1, 2).bytes => 70
     ("third", _) if Env.args()[0] == "3" => 70
     ("buggy", :bad_utf8) => 70
     ("buggy", :too_deep) => {
@@ -189,6 +190,13 @@ test "a failure at one address is shrunk at that address" with scenarios {
     expect output.contains("at address 3, shrunk from")
     expect run_command("replay {file} --parser third --address 3").exit_code == 1
     expect run_command("replay {file} --parser third").exit_code == 0
+  })
+}
+
+test "a case that can't be shrunk says so" with scenarios {
+  with_tool(() => {
+    expect run_command("run --parser fussy --seed 1 --cases 2").stdout
+      .contains("already minimal at 6 bytes")
   })
 }
 
