@@ -1,8 +1,52 @@
 #!/bin/sh
-# Tests the built program, $PROGRAM. It runs in an empty folder.
+# Runs the built program, $PROGRAM, on the example parser, which was written from the format's
+# description and shares no code with the labels. It runs in an empty folder.
 set -eu
 
-"$PROGRAM" generate 7 12 > first
-"$PROGRAM" generate 7 12 > second
-test -s first
-cmp first second
+if ! command -v cc > /dev/null; then
+  echo "there is no C compiler" > "$SKIP_FILE"
+  exit 0
+fi
+
+source=$(dirname "$0")/../examples/parser.c
+cc -o correct "$source"
+cc -DBUGGY -o buggy "$source"
+
+# Runs the program, saves what it prints in the file out, and checks its exit code.
+expect_exit() {
+  expected_code=$1
+  shift
+  code=0
+  "$PROGRAM" "$@" > out 2> err || code=$?
+  [ "$code" = "$expected_code" ] || { echo "$*: exit code $code"; cat out err; exit 1; }
+}
+
+expect_line() {
+  grep -qxF -- "$1" out || { echo "expected '$1' in:"; cat out; exit 1; }
+}
+
+# The correct parser agrees with every label, with the whole pool in use at once.
+expect_exit 0 run --parser ./correct --seed 1 --cases 5000 -j 127 --addresses 127 --timeout 60s
+expect_line "addresses: 5,000 claimed = 1,225 configured + 3,775 released"
+
+# Each planted bug is found, and each reproducer fails again in the same way.
+expect_exit 1 run --parser ./buggy --seed 1 --cases 20 --timeout 2s
+expect_line "FAILED: hung on a descriptor whose declared length isn't its byte count"
+expect_line "FAILED: crashed with signal 6 on a valid descriptor"
+expect_line "FAILED: configured a descriptor whose declared length isn't its byte count"
+expect_line "3 findings"
+[ "$(wc -c < findings/seed-1-case-13.bin)" -eq 9 ]
+for note in findings/*.txt; do
+  expect_exit 1 replay "${note%.txt}.bin" --parser ./buggy --timeout 2s
+  expect_line "FAILED: $(sed -n 's/^failure: //p' "$note")"
+  expect_exit 0 replay "${note%.txt}.bin" --parser ./correct --timeout 60s
+done
+
+# A finding's seed and number give the descriptor that it was shrunk from.
+"$PROGRAM" generate 1 10 > original
+expect_exit 1 replay original --parser ./buggy --timeout 60s
+expect_line "FAILED: crashed with signal 6 on a valid descriptor"
+
+# The parser stops reading long before the end of this.
+head -c 50000000 /dev/zero > huge
+expect_exit 0 replay huge --parser ./correct --timeout 60s
