@@ -15,6 +15,9 @@ pub fn Outcome.of_exit_code(code: Int) -> Outcome {
 pub data Verdict { outcome: Outcome, label: Label }
 
 pub fn judge(bytes: [u8], outcome: Outcome) -> Verdict {
+  // The shrinker's claims compare verdicts, so a verdict mustn't blur two ways of failing.
+  claim result.outcome == outcome and result.label == descriptor.label(bytes)
+
   Verdict { outcome, label: descriptor.label(bytes) }
 }
 
