@@ -25,3 +25,27 @@
 5. A shrunk reproducer still makes the parser fail in the same way.
 6. A descriptor's declared length is checked against its actual byte count before it is labeled, so
    one with a wrong length is never called valid.
+
+## Other rules that a user would notice
+
+- The pool has the addresses from 1 to `--addresses`, which is at most 127. No more parsers run at
+  once than there are addresses, whatever `--jobs` says.
+- About a quarter of the cases are valid. A case depends only on its seed and number, but the
+  address that it gets depends on timing.
+- Of the cases that fail in the same way, only the one with the lowest number is shrunk and saved.
+- "Minimal" means that removing a byte, a character, a record or a level of nesting loses the
+  failure. Bytes are never simplified, and a quite different descriptor might be smaller.
+- A finding is shrunk at the address where it failed. `replay` uses address 1 unless it's given
+  `--address`.
+- Shrinking attaches count in the audit, so it shows more claims than there were cases.
+- Shrinking has no time limit, and each attempt that hangs costs a whole `--timeout`.
+- A reproducer is run once more at the end. If it doesn't fail in the same way, the unshrunk case is
+  saved and marked as not repeating, and is still a finding. A timeout that's too short for a busy
+  machine shows up like that.
+- After an interruption, a finding is saved as far as it was shrunk, and is marked "partly shrunk".
+  The program then ends by the signal that it received.
+- A finding replaces an earlier one of the same seed and case in that folder. Other files are left.
+- `run` discards the parser's output, and parsers write no core files. What a parser leaves running
+  is killed when it exits.
+- A parser that can't be started or killed, or that waits for the terminal, ends the run with exit
+  code 2, and isn't a finding.
