@@ -32,6 +32,9 @@ pub type Case {
 
 // Each case has a random stream of its own, so it doesn't depend on which others were made.
 pub fn generate(seed: u64, number: CaseNumber) -> Case uses nothing {
+  // A finding is saved under these, so they have to be the ones that make its descriptor again.
+  claim result.seed == seed and result.number == number
+
   var rng = random.stream(seed, number)
   var outline = Draft.random(edit rng)
   mutations = List.filled_by(pick(edit rng, [0, 1, 1, 1, 1, 1, 2, 2, 3]), _ => {

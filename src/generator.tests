@@ -5,9 +5,21 @@ fn first_cases(seed: u64, count: Size) -> List<Case> {
   List.filled_by(count, index => generate(seed, index + 1))
 }
 
+fn digest(cases: [Case]) -> Text {
+  codec.hex(sha256.sha256(cases.map(case => case.bytes).join([]))[..8])
+}
+
+// Saved findings rely on these digests. If one changes, mend the generator and not the digest.
 test "a seed gives the descriptors that it always has" {
-  digest = sha256.sha256(first_cases(1, 500).map(case => case.bytes).join([]))
-  expect codec.hex(digest[..8]) == "27ffb90c0e5ba9b7"
+  expect digest(first_cases(1, 500)) == "27ffb90c0e5ba9b7"
+  expect digest(first_cases(0, 50)) == "9dc0a85794a65443"
+  expect digest(first_cases(0x9e37_79b9_7f4a_7c15, 50)) == "10f2c736aec4ba52"
+  expect digest(first_cases(u64.max_value(), 50)) == "e631726d5ee07cd4"
+}
+
+test "each bit of a seed and of a number has the effect that it always has" {
+  expect digest(List.filled_by(64, bit => generate(u64(1) << bit, 1))) == "dbf495596e6e86a1"
+  expect digest(List.filled_by(63, bit => generate(1, 1 << bit))) == "26fa155ebd11f84a"
 }
 
 test "a case is the same whatever was generated before it" (seed: u64, number: CaseNumber) {

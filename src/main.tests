@@ -16,6 +16,7 @@ fn parser(name: Str) -> u8 {
     ("lenient", :wrong_length) => 0
     ("strict", _) => 65
     ("fussy", _) if bytes == generator.generate(1, 2).bytes => 70
+    ("picky", _) if bytes == generator.generate(u64.max_value(), 2).bytes => 70
     ("third", _) if Env.args()[0] == "3" => 70
     ("buggy", :bad_utf8) => 70
     ("buggy", :too_deep) => {
@@ -123,6 +124,19 @@ test "a run without a seed prints one that repeats it" with scenarios {
     first = run_command("run --parser lenient --cases 20 --jobs 1")
     expect run_command("run --parser lenient --cases 20 --jobs 1 --{first.stdout.lines()[0]}")
       == first
+    expect run_command("run --parser correct --cases 1").stdout.lines()[0]
+      != first.stdout.lines()[0]
+  })
+}
+
+test "the largest seed reaches the parser and the finding whole" with scenarios {
+  with_tool(() => {
+    seed = u64.max_value()
+    output = run_command("run --parser picky --seed {seed} --cases 2").stdout
+    expect output.starts_with("seed {seed}\n")
+    expect read_file_bytes("findings/seed-{seed}-case-2.bin") == generator.generate(seed, 2).bytes
+    expect read_file("findings/seed-{seed}-case-2.txt") is some(note)
+      and note.contains("seed: {seed}\ncase: 2\n")
   })
 }
 

@@ -18,6 +18,11 @@ pub fn Search.new(seed: u64) -> Search { Search { seed } }
 
 // Tries the cases from 1 to `last`. If the bus halts, what was found until then is kept.
 pub fn Search.run(edit self, edit bus: Bus, last: Int) {
+  // The parser gets exactly the descriptor that the seed and the case's number name.
+  claim before Bus.attach(_, number, _, descriptor) {
+    1 <= number <= last and descriptor == generate(old @seed, number).bytes
+  }
+
   var started = 0
   while started < last or not bus.is_idle() {
     while started < last and bus.vacancy() is some(address) {
