@@ -6,6 +6,8 @@ import ./search { Failure }
 import ./shrinker { Shrinker }
 
 pub type Finding { failure: Failure, shrinker: Shrinker, is_attached: Bool = false }
+  // What's being shrunk is the failure that the finding reports.
+  claim @shrinker.verdict == @failure.verdict and @shrinker.failed_on.has(@failure.case.bytes)
 
 pub fn Finding.new(failure: Failure) -> Finding {
   Finding { failure, shrinker: Shrinker.new(failure.case.bytes, failure.verdict.outcome) }
@@ -32,6 +34,9 @@ pub fn shrink_all(edit findings: [Finding], edit bus: Bus) {
 
 // If a failure comes and goes, the cuts that seemed to keep it can't be trusted.
 fn Finding.reproducer(self) -> [u8] {
+  claim if @shrinker.stage is :unrepeatable { result == @failure.case.bytes }
+  claim if @shrinker.stage is not :unrepeatable { result == @shrinker.smallest }
+
   if @shrinker.stage is :unrepeatable { @failure.case.bytes } else { @shrinker.smallest }
 }
 
@@ -72,6 +77,11 @@ fn Finding.note(self) -> Text {
 
 // Saves the reproducer, and beside it a note of where it came from. Returns the reproducer's path.
 pub fn Finding.save(self, folder: Path) -> Path {
+  // However far the shrinking got, the first file has bytes on which the parser failed in this way.
+  claim before io.save(_, bytes, _) {
+    io.save returned _ or (bytes == @reproducer() and @shrinker.failed_on.has(bytes))
+  }
+
   file: Path = "{folder}/{@name()}.bin"
   io.save(file, @reproducer())
   io.save("{folder}/{@name()}.txt", @note())

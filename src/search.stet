@@ -6,6 +6,7 @@ import ./verdict { Outcome, Verdict }
 
 // `case` failed at `address`, and is the first of the `count` cases that got this verdict.
 pub data Failure { verdict: Verdict, case: Case, address: Address, count: Int }
+  where verdict.label == case.label
 
 pub type Search {
   pub readonly seed: u64,

@@ -13,8 +13,11 @@ pub type Shrinker {
   pub readonly smallest: List<u8>,
   pub readonly candidate: List<u8>,
   pub readonly stage: Stage,
+  // Each descriptor on which the parser was reported to fail with this verdict.
+  pub readonly failed_on: ProofOnly<List<List<u8>>>,
   proposer: Proposer,
 }
+  claim @failed_on.has(@smallest)
   claim label(@smallest) == @verdict.label and label(@candidate) == @verdict.label
   claim if @stage is :shrinking {
     @candidate.size < @smallest.size
@@ -25,11 +28,19 @@ pub type Shrinker {
 // Starts from a descriptor on which the parser has ended with `outcome`.
 pub fn Shrinker.new(bytes: [u8], outcome: Outcome) -> Shrinker {
   claim result.smallest == bytes and result.verdict == judge(bytes, outcome)
+  claim result.failed_on.size == 1 and result.failed_on[0] == bytes
   claim not result.is_done()
 
   var proposer = Proposer { cuts: Cuts.of(bytes) }
   (stage, candidate) = proposer.next_step(bytes)
-  Shrinker { verdict: judge(bytes, outcome), smallest: bytes, candidate, stage, proposer }
+  Shrinker {
+    verdict: judge(bytes, outcome),
+    smallest: bytes,
+    candidate,
+    stage,
+    failed_on: proof_only([copy bytes]),
+    proposer,
+  }
 }
 
 pub fn Shrinker.is_done(self) -> Bool { @stage is :minimal | :unrepeatable }
@@ -46,7 +57,19 @@ pub fn Shrinker.report(edit self, outcome: Outcome) {
   // A reproducer is only called minimal when the parser has just failed in that way on it.
   claim if @stage is :minimal { @smallest == old @candidate and outcome == @verdict.outcome }
 
+  // That last run alone decides whether the failure repeats.
+  claim @is_done() == (old @stage is :confirming)
+  claim if @stage is :unrepeatable { outcome != @verdict.outcome }
+
+  claim @failed_on
+    == if judge(old @candidate, outcome) == @verdict {
+      old @failed_on + [old @candidate]
+    } else {
+      old @failed_on
+    }
+
   is_same = outcome == @verdict.outcome
+  if is_same { @failed_on = proof_only(@failed_on + [@candidate]) }
   if @stage is :confirming {
     @stage = if is_same { :minimal } else { :unrepeatable }
     return

@@ -1,0 +1,74 @@
+import system { FakeDisk }
+import ./generator { generate }
+import ./verdict { Outcome, judge }
+
+with Fs, Disk, FileInfo, FileControl = FakeDisk.new()
+
+const crash = Outcome.killed(11)
+
+fn crash_on_case_1(seed: u64) -> Finding {
+  case = generate(seed, 1)
+  Finding.new(Failure { verdict: judge(case.bytes, crash), case, address: 3, count: 1 })
+}
+
+// Saves the finding, and returns the reproducer and the note that are then on the disk.
+fn saved(finding: Finding) -> (List<u8>, Text) {
+  io.make_folders("out")
+  bytes = io.read(finding.save("out"))
+  (bytes, io.read_text("out/seed-{finding.failure.case.seed}-case-1.txt"))
+}
+
+test "wherever shrinking stops, the parser has failed on what's saved" (
+  seed: u64,
+  crashes: List<Bool>,
+) {
+  var finding = crash_on_case_1(seed)
+  original = copy finding.failure.case.bytes
+  var last_crash = copy original, is_unrepeatable = false
+  for has_crashed in crashes {
+    if finding.shrinker.is_done() { break }
+    tried = copy finding.shrinker.candidate
+    is_unrepeatable = tried == last_crash and not has_crashed
+    if has_crashed { last_crash = tried }
+    finding.shrinker.report(if has_crashed { crash } else { :rejected })
+  }
+
+  (bytes, note) = saved(finding)
+  expect bytes == if is_unrepeatable { original } else { last_crash }
+  expect note.ends_with("hex: {codec.hex(bytes)}\n")
+}
+
+test "a finding that is cut off keeps its last crash, and not the cut that was being tried" {
+  var finding = crash_on_case_1(4)
+  finding.shrinker.report(:rejected)
+  crashed = copy finding.shrinker.candidate
+  finding.shrinker.report(crash)
+  expect finding.shrinker.candidate != crashed
+
+  (bytes, note) = saved(finding)
+  expect bytes == crashed
+  expect note.contains("partly shrunk from {generate(4, 1).bytes.size} bytes to {crashed.size}\n")
+}
+
+test "a failure that stops repeating is saved whole, even after a cut seemed to keep it" {
+  var finding = crash_on_case_1(4)
+  original = generate(4, 1).bytes
+  finding.shrinker.report(crash)
+  while not finding.shrinker.is_done() { finding.shrinker.report(:rejected) }
+  expect finding.shrinker.smallest.size < original.size
+
+  expect saved(finding)
+    == (
+      original,
+      """
+        failure: crashed with signal 11 on a valid descriptor
+        seed: 4
+        case: 1
+        mutations: none
+        address: 3
+        reproducer: left at {original.size} bytes, since the failure didn't always repeat
+        hex: {codec.hex(original)}
+
+        """,
+    )
+}
