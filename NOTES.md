@@ -2,6 +2,10 @@
 
 ## Open questions about the spec
 
+- **What becomes of the address of a parser that can't be killed?** Rules 2 and 4 can't both hold
+  for it, unless the run waits forever. After 10 seconds the run stops, and no other attach begins.
+  Since the spec asks for rule 2, the address is then released as the bus shuts down, and the audit
+  passes, though that parser may still be running.
 - **What happens once configured devices hold the whole pool?** The spec marks an address
   configured and never frees it, so a pool of 8 would end a run after 8 good descriptors. Since the
   bus is hot-plug, the device that was configured longest ago is unplugged when no address is free.

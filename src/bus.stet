@@ -59,6 +59,8 @@ pub fn with_bus(setup: Setup, work: fn(edit Bus) fails Halt) {
 }
 
 fn Bus.shut_down(take self) {
+  claim before Pool.release(_, _) { Children.stop_all returned _ }
+
   @parsers.stop_all()
   for _, attach in take @attaches { @pool.release(take attach.lease) }
 }
@@ -110,6 +112,14 @@ fn Bus.start_parser(self, address: Address) -> exec.StartResult {
 pub fn Bus.wait(edit self) -> List<Ended> {
   require not @is_idle()
 
+  // An address is only given up on the news that its own parser is gone, and as that parser ended.
+  claim before Bus.settle(_, address, outcome) {
+    last Children<Address>.next returned some(:exited(ended, run))
+      and ended == address
+      and is_gone(run)
+      and (outcome is :configured) == (run.status is :exited(0))
+  }
+
   while @untimed.pop() is some(address) { @parsers.set_time_limit(address, @setup.timeout) }
   @parsers.wait()
   if tasks.is_canceled() { fail Halt.interrupted }
@@ -132,7 +142,27 @@ fn Bus.settle(edit self, address: Address, outcome: Outcome) -> Ended {
   Ended { tag, address, outcome }
 }
 
+// A parser is gone if it ended by itself, or if it was killed for hanging and wasn't given up on.
+spec fn is_gone(run: exec.RunResult) -> Bool {
+  run.status is :exited(_) | :killed(_)
+    or (run.status is :timed_out and run.stop_result is not some(:timed_out))
+}
+
 fn outcome_of(run: exec.RunResult) -> Outcome {
+  // An outcome frees an address, so there is none for a parser that may still be running.
+  claim succeeds == is_gone(run)
+
+  claim if run.status is :exited(code) {
+    succeeds and match code {
+      0 => result is :configured
+      65 => result is :rejected
+      else => result == :exited(code)
+    }
+  }
+
+  claim if run.status is :killed(signal) { succeeds and result == :killed(signal) }
+  claim if succeeds and run.status is :timed_out { result is :hung }
+
   match run.status {
     :exited(code) => Outcome.of_exit_code(code)
     :killed(signal) => :killed(signal)

@@ -113,3 +113,21 @@ test "whatever fails, every address ends configured or released" {
   expect Ledger.problems().is_empty()
   expect Ledger.claims == Ledger.configurations + Ledger.releases
 }
+
+test "a parser that can't be killed halts the bus before its address goes to another attach" {
+  // The kill is reported as sent, but never reaches the parser at address 4.
+  Exec.signal.answer_next(:done)
+  expect attach_many(99) fails :cannot_run(_)
+  expect Exec.signal.calls[0].args.kind == :kill
+  expect Ledger.claimed.calls.count(call => call.args.address == 4) == 1
+  expect Ledger.problems().is_empty()
+}
+
+test "a parser that waits for the terminal halts the bus, and is killed" {
+  // A script can't be stopped, so the bus is made to poll this one as it runs, and finds a SIGTTIN.
+  for _ in 0..2 { Exec.wait_for_any.answer_next(:unknown) }
+  Exec.wait.answer_next(:stopped(21))
+  expect attach_many(1) fails :cannot_run(_)
+  expect Ledger.releases == 1 and Ledger.problems().is_empty()
+  expect before Ledger.released(_) { Exec.wait returned :killed(9) }
+}

@@ -1,5 +1,6 @@
 // busfuzz: a conformance fuzzer for the descriptor parsers of an invented hot-plug bus.
 import cli
+import exec
 import io
 import sockets
 import ./audit { Audit }
@@ -8,6 +9,15 @@ import ./campaign { Conclusion }
 import ./generator { CaseNumber }
 import ./pool { Address, Ledger }
 import ./verdict { Outcome }
+
+// The bus's claims say when an address is given up, and no other code gives one up.
+claim never uses pool.Pool.release except [bus.Bus.settle, bus.Bus.shut_down]
+claim never uses pool.Pool.configure except [bus.Bus.settle]
+claim never uses bus.Bus.settle except [bus.Bus.wait]
+
+// A bus may halt with a parser that it couldn't kill, so it never starts another.
+claim before bus.Bus.attach(_, _, _, _) { bus.Bus.wait never failed }
+claim never uses exec.start except [bus.Bus.attach]
 
 // Fuzzes a host's descriptor parser.
 type Action =

@@ -274,3 +274,20 @@ test "a finding that can't be saved is trouble, and the others are still saved" 
     expect read_file_bytes("findings/seed-1-case-21.bin") is not none
   })
 }
+
+// The next kills are reported as sent, but never arrive, as for a parser that's stuck in a driver.
+fn lose_kills(count: Int) {
+  for _ in 0..count { Exec.signal.answer_next(:done) }
+}
+
+test "a parser that can't be killed is trouble, and what was found is still saved" with scenarios {
+  with_tool(() => {
+    lose_kills(2)
+    result = run_command("run --parser buggy --seed 1 --cases 40")
+    expect result.exit_code == 2
+    expect result.stderr == "busfuzz: can't run the parser: a copy that hung couldn't be killed\n"
+    expect failures_in(result.stdout)
+      == ["crashed with exit code 70 on a descriptor with a string that isn't UTF-8"]
+    expect read_file_bytes("findings/seed-1-case-11.bin") == generator.generate(1, 11).bytes
+  })
+}
