@@ -1,5 +1,6 @@
 // A whole run: the search, the shrinking, the report and the audit.
 import io
+import tasks
 import ./audit { Audit }
 import ./bus { Bus, Halt, Setup, with_bus }
 import ./findings { Finding, shrink_all }
@@ -27,7 +28,8 @@ pub fn run(setup: Setup, seed: u64, cases: Int, folder: Path) -> Conclusion {
     }
   }
 
-  is_saved = as_cleanup(() => report(found, folder))
+  // Killing the parsers may have used up the 5 seconds that `as_cleanup` allows after a signal.
+  is_saved = tasks.uncanceled(forever, () => report(found, folder))
   is_balanced = print_audit(audit, setup.addresses)
   if not (is_whole and is_saved and is_balanced) { return :trouble }
   if found.is_empty() { :passed } else { :failed }

@@ -291,3 +291,15 @@ test "a parser that can't be killed is trouble, and what was found is still save
     expect read_file_bytes("findings/seed-1-case-11.bin") == generator.generate(1, 11).bytes
   })
 }
+
+test "Ctrl-C saves what was found even if the parsers are slow to die" with scenarios {
+  with_tool(() => {
+    process = start_command("run --parser buggy --seed 1 --cases 200 --timeout 1m")
+    _ = tasks.sleep(30s)
+    lose_kills(4)
+    process.signal(:int)
+    expect process.wait_for_exit(20s) == 130
+    expect process.stderr() == "busfuzz: interrupted\n"
+    expect read_file_bytes("findings/seed-1-case-11.bin") == generator.generate(1, 11).bytes
+  })
+}
