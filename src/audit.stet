@@ -10,11 +10,15 @@ pub type Audit {
   occupied: Set<Address> = Set(),  // These have a configured device.
   mistakes: List<Text> = [],
 }
+  claim if @mistakes.is_empty() { @claims == @configurations + @releases + @held.size }
 
 pub fn Audit.new() -> Audit { Audit {} }
 
 pub Audit is Ledger {
   fn claimed(edit self, address: Address) {
+    // An address that's claimed while it's in use always fails the audit.
+    claim if (old @held).has(address) or (old @occupied).has(address) { not @mistakes.is_empty() }
+
     @claims += 1
     if not @held.add(address) or @occupied.has(address) {
       @mistakes.push("address {address} was claimed while it was in use")
@@ -23,13 +27,13 @@ pub Audit is Ledger {
 
   fn configured(edit self, address: Address) {
     @configurations += 1
-    @end_attach(address)
+    end_attach(edit @held, edit @mistakes, address)
     @occupied.add(address)
   }
 
   fn released(edit self, address: Address) {
     @releases += 1
-    @end_attach(address)
+    end_attach(edit @held, edit @mistakes, address)
   }
 
   fn unplugged(edit self, address: Address) {
@@ -39,9 +43,9 @@ pub Audit is Ledger {
   }
 }
 
-fn Audit.end_attach(edit self, address: Address) {
-  if not @held.swap_remove(address) {
-    @mistakes.push("address {address} was given up by an attach that didn't hold it")
+fn end_attach(edit held: Set<Address>, edit mistakes: List<Text>, address: Address) {
+  if not held.swap_remove(address) {
+    mistakes.push("address {address} was given up by an attach that didn't hold it")
   }
 }
 
@@ -50,6 +54,8 @@ pub fn Audit.devices(self) -> Size { @occupied.size }
 
 // Returns what went wrong, given that the run is over.
 pub fn Audit.problems(self) -> List<Text> {
+  claim result.is_empty() == (@mistakes.is_empty() and @held.is_empty())
+
   @mistakes + @held.map(address => "address {address} was neither configured nor released")
 }
 

@@ -16,6 +16,12 @@ pub table Conclusion | exit_code: u8 {
 
 // Even if the bus halts, this saves what was found until then, and audits the addresses.
 pub fn run(setup: Setup, seed: u64, cases: Int, folder: Path) -> Conclusion {
+  // A run only passes or fails if the bus never halted, all was saved and the audit passed.
+  claim if succeeds {
+    (result is not :trouble)
+      == (with_bus never failed and report returned true and print_audit returned true)
+  }
+
   // A folder that can't be made should stop the run before it has any findings to lose.
   io.make_folders(folder)
   Console.print("seed {seed}")
@@ -47,6 +53,9 @@ fn explore(edit bus: Bus, seed: u64, cases: Int, edit found: List<Finding>) {
 
 // Prints and saves the findings, and returns whether all were saved.
 fn report(found: [Finding], folder: Path) -> Bool {
+  claim Finding.save.calls.size == found.size
+  claim result == (Finding.save never failed)
+
   var is_saved = true
   for finding in found {
     Console.print(finding.summary())
@@ -65,6 +74,11 @@ fn report(found: [Finding], folder: Path) -> Bool {
 
 // Returns whether every address is accounted for. Only a bug in the fuzzer can make that false.
 fn print_audit(audit: Audit, addresses: Address) -> Bool {
+  claim result == audit.problems().is_empty()
+
+  // The audit never passes with a claim that wasn't ended.
+  claim if result { audit.claims == audit.configurations + audit.releases }
+
   claimed = audit.claims.with_commas()
   configured = audit.configurations.with_commas()
   released = audit.releases.with_commas()
