@@ -40,6 +40,11 @@ pub type Bus {
   // A parser only gets its descriptor in `wait`, so its time mustn't begin to run before then.
   untimed: List<Address> = [],
 }
+  // The pool holds an address exactly while an attach has its lease, and just one attach can.
+  claim every address, attach in @attaches { attach.lease.address == address }
+  claim every address: Address {
+    @attaches.has(address) == (address <= @pool.last_address() and @pool.is_held(address))
+  }
 
 // Runs `work` on a new bus. However that ends, no parser is left running and no address is held.
 pub fn with_bus(setup: Setup, work: fn(edit Bus) fails Halt) {
@@ -79,6 +84,9 @@ pub fn Bus.has_room_at(self, address: Address) -> Bool {
 // Starts a parser on the descriptor. A later `wait` says how it ended, or that it couldn't start.
 pub fn Bus.attach(edit self, tag: Int, address: Address, descriptor: [u8]) {
   require @has_room_at(address)
+
+  // A parser is only started at an address that no other attach holds.
+  claim before Bus.start_parser(_, at) { at == address and not (old @attaches).has(at) }
 
   lease = @pool.claim_address(address) else panic("there is room at this address")
   if @attaches.put(address, Attach { tag, lease }) is not none {
@@ -136,6 +144,13 @@ fn Bus.settle(edit self, address: Address, outcome: Outcome) -> Ended {
   // A device keeps its address exactly when the parser configured it.
   claim (Pool.configure called) == (outcome is :configured)
   claim (Pool.release called) == (outcome is not :configured)
+
+  // The attach that ends is the one at this address, and every other keeps its own.
+  claim result.tag == (old @attaches)[address].tag
+  claim result.address == address and result.outcome == outcome
+  claim every other: Address {
+    @attaches.has(other) == (other != address and (old @attaches).has(other))
+  }
 
   Attach { tag, lease } = @attaches.swap_remove(address) else panic("each parser has an attach")
   if outcome is :configured { @pool.configure(take lease) } else { @pool.release(take lease) }

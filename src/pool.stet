@@ -27,6 +27,8 @@ pub fn Pool.new(last: Address) -> Pool {
   Pool { slots: List.filled(last, Slot.free) }
 }
 
+pub spec fn Pool.last_address(self) -> Int { @slots.size }
+
 pub fn Pool.is_held(self, address: Address) -> Bool { @slots[address - 1] is :attaching }
 
 // Returns the best address for a new device: a free one, or else the one that was configured
