@@ -88,6 +88,10 @@ pub fn Bus.attach(edit self, tag: Int, address: Address, descriptor: [u8]) {
   // A parser is only started at an address that no other attach holds.
   claim before Bus.start_parser(_, at) { at == address and not (old @attaches).has(at) }
 
+  // That parser is sent the whole descriptor, and nothing else.
+  claim before Children<Address>.send(_, to, bytes) { to == address and bytes == descriptor }
+  claim Children.send.calls.size == 1
+
   lease = @pool.claim_address(address) else panic("there is room at this address")
   if @attaches.put(address, Attach { tag, lease }) is not none {
     panic("an address has two leases")

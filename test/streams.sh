@@ -1,0 +1,30 @@
+#!/bin/sh
+# Checks with real processes what a parser is given, and where its output goes.
+set -eu
+
+# This parser keeps what it was given, prints to both streams and rejects the descriptor.
+cat > parser <<'END'
+#!/bin/sh
+echo "$@" > arguments
+ulimit -H -c > core-limit
+cat > received
+echo "parser's output"
+echo "parser's error" >&2
+exit 65
+END
+chmod +x parser
+
+# A descriptor arrives whole, even one that is far more than a pipe holds, and replay shows output.
+seq 200000 > long
+"$PROGRAM" replay long --parser ./parser --address 127 --timeout 60s > out 2> err
+cmp long received
+[ "$(cat arguments)" = 127 ]
+grep -qx "parser's output" out
+grep -qx "parser's error" err
+
+# A run sends the bytes that generate writes, discards the output and allows no core file.
+seed=18446744073709551615
+"$PROGRAM" run --parser ./parser --seed $seed --cases 2 --jobs 1 --timeout 60s > out 2> err
+"$PROGRAM" generate $seed 2 | cmp - received
+[ "$(cat core-limit)" = 0 ]
+if grep "parser's" out err; then exit 1; fi
