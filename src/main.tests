@@ -1,16 +1,18 @@
 // These tests run the real main on a simulated machine.
 import codec
 import exec
+import sha256
 import tasks
+import unix
 import server/scenarios {
-  CommandResult, read_file, read_file_bytes, run_command, start_command, write_file,
+  CommandResult, power_loss, read_file, read_file_bytes, run_command, start_command, write_file,
 }
 import ./descriptor
 import ./samples
 
 // Plays the parsers under test. The one named "correct" has no bugs.
 fn parser(name: Str) -> u8 {
-  bytes = io.read_stdin() catch e { panic("{e}") }
+  bytes = io.read_stdin() catch _ { return 74 }  // A simulation fails the parser's reads too.
   label = descriptor.label(bytes)
   match (name, label) {
     ("lenient", :wrong_length) => 0
@@ -23,9 +25,28 @@ fn parser(name: Str) -> u8 {
       _ = tasks.sleep(24h)
       0
     }
+    ("erratic", _) => crash_erratically(bytes)
     (_, :valid) => 0
     else => 65
   }
+}
+
+// Crashes in two ways, and takes longer on some descriptors so that its copies overtake each other.
+// It records each crash under crashes/.
+fn crash_erratically(bytes: [u8]) -> u8 {
+  sum = bytes.sum(byte => Int(byte))
+  _ = tasks.sleep(100ms * (1 + sum % 7))
+  if sum % 3 == 0 {
+    return if descriptor.label(bytes) is :valid { 0 } else { 65 }
+  }
+
+  code = u8(70 + sum % 3)
+  io.save("crashes/{crash_name(code, Env.args()[0], bytes)}", "") catch e { panic("{e}") }
+  code
+}
+
+fn crash_name(code: u8, address: Str, bytes: [u8]) -> Text {
+  "{code}-at-{address}-on-{codec.hex(sha256.sha256(bytes))}"
 }
 
 fn with_tool(scene: fn()) {
@@ -231,13 +252,14 @@ test "a folder that can't be made stops the run before it begins" with scenarios
   })
 }
 
-test "Ctrl-C saves what was found, and leaks no address" with scenarios {
+test "a signal saves what was found, and leaks no address" with scenarios {
   with_tool(() => {
     // The first hang takes a minute, so the signal comes during the search or the shrinking.
     process = start_command("run --parser buggy --seed 1 --cases 40 --timeout 1m")
     _ = tasks.sleep(each(30s, 90s))
-    process.signal(:int)
-    expect process.wait_for_exit(20s) == 130
+    (signal, exit_code) = each((unix.SignalKind.int, 130), (:term, 143), (:hup, 129))
+    process.signal(signal)
+    expect process.wait_for_exit(20s) == exit_code
     expect process.stderr() == "busfuzz: interrupted\n"
 
     output = process.stdout()
@@ -301,5 +323,49 @@ test "Ctrl-C saves what was found even if the parsers are slow to die" with scen
     expect process.wait_for_exit(20s) == 130
     expect process.stderr() == "busfuzz: interrupted\n"
     expect read_file_bytes("findings/seed-1-case-11.bin") == generator.generate(1, 11).bytes
+  })
+}
+
+// Returns the value on one line of the note beside a reproducer.
+fn noted(file: Str, key: Str) -> Text {
+  note = read_file(file.replace(".bin", ".txt")) else panic("{file} has no note")
+  copy note.lines().filter_map(line => line.strip_prefix("{key}: "))[0]
+}
+
+test "whenever a run is stopped, the parser has crashed as noted on each reproducer"
+    with scenarios {
+  with_tool(() => {
+    write_file("crashes/empty", "")
+    process = start_command("run --parser erratic --seed 1 --cases 12 --addresses 3")
+    _ = tasks.sleep(each(1s, 2500ms, 4s, 7s, 12s))
+    process.signal(:int)
+    expect process.wait_for_exit(20s) == 130 and process.stdout().contains("audit passed")
+
+    output = process.stdout()
+    expect saved_files(output).size >= 2
+    for file in saved_files(output) {
+      bytes = read_file_bytes(file) else panic("it wasn't saved")
+      code: u8 = if noted(file, "failure").contains("code 71") { 71 } else { 72 }
+      expect noted(file, "failure")
+        == "crashed with exit code {code} on {descriptor.label(bytes).phrase}"
+      expect read_file("crashes/{crash_name(code, noted(file, "address"), bytes)}") is not none
+    }
+  })
+}
+
+test "whatever fails, no address leaks, and what was reported as saved lasts" with scenarios {
+  with_tool(() => {
+    result = simulate(() => run_command("run --parser fussy --seed 1 --cases 2"))
+    power_loss()
+    for file in saved_files(result.stdout) {
+      bytes = read_file_bytes(file) else panic("{file} is gone")
+      expect noted(file, "hex") == codec.hex(bytes)
+    }
+
+    expect result.exit_code != 0 and not result.stdout.contains("AUDIT FAILED")
+    if result.exit_code == 1 {
+      expect result.stdout.contains("audit passed")
+      expect saved_files(result.stdout).size == failures_in(result.stdout).size
+    }
   })
 }
