@@ -90,6 +90,16 @@ test "replay says whether the parser did right" with scenarios {
   })
 }
 
+test "a parser only counts as hung once it outlasts --timeout" with scenarios {
+  with_tool(() => {
+    write_file("x", "")
+    Exec.register("slow", exec.Script { steps: [:read_to_end, :sleep(500ms)], code: 65 })
+    command = each("replay x", "run --seed 1 --cases 1")
+    expect run_command("{command} --parser slow --timeout 600ms").exit_code == 0
+    expect run_command("{command} --parser slow --timeout 400ms").stdout.contains("FAILED: hung")
+  })
+}
+
 test "a missing file or parser isn't a finding" with scenarios {
   with_tool(() => {
     expect run_command("replay x --parser correct")

@@ -56,11 +56,13 @@ pub fn Search.failures(self) -> List<Failure> {
 test "each failure keeps its lowest case, in whatever order the parsers end" (numbers: List<u8>) {
   var search = Search.new(1)
   cases = numbers.map(number => generate(1, Int(number) + 1))
-  for case in cases { search.record(case, 1, :hung) }
+  for case in cases { search.record(case, 1 + case.number % 127, :hung) }
 
   expect search.failures().sum(failure => failure.count) == cases.size
+  expect search.failures().map(failure => failure.case.number).is_sorted()
   for failure in search.failures() {
     alike = cases.filter(case => case.label == failure.verdict.label)
     expect alike.map(case => case.number).min() == failure.case.number
+    expect failure.count == alike.size and failure.address == 1 + failure.case.number % 127
   }
 }

@@ -68,3 +68,11 @@ test "a reproducer fails as its case did, and has no byte to spare" (seed: u64, 
     expect judge(shorter, counting_parser(shorter, trigger)) != wanted
   }
 }
+
+test "a descriptor isn't called minimal until removing each of its bytes has been tried" {
+  bytes = concat([keyboard(), [7, 8]])
+  at = each(0..bytes.size)
+  shorter = concat([bytes[..at], bytes[at + 1..]])
+  smallest = shrink(bytes, tried => crash_if(tried == bytes or tried == shorter)).smallest
+  expect smallest == if label(shorter) == label(bytes) { shorter } else { bytes }
+}
