@@ -132,6 +132,13 @@ pub fn Bus.wait(edit self) -> List<Ended> {
       and (outcome is :configured) == (run.status is :exited(0))
   }
 
+  // If a parser can't be killed or run, the bus halts.
+  claim if succeeds {
+    every Children<Address>.next(_) returned event {
+      if event is some(:exited(_, run)) { is_gone(run) }
+    }
+  }
+
   while @untimed.pop() is some(address) { @parsers.set_time_limit(address, @setup.timeout) }
   @parsers.wait()
   if tasks.is_canceled() { fail Halt.interrupted }
