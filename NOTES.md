@@ -47,7 +47,8 @@
   saved and marked as not repeating, and is still a finding. A timeout that's too short for a busy
   machine shows up like that.
 - After an interruption, a finding is saved as far as it was shrunk, and is marked "partly shrunk".
-  The program then ends by the signal that it received.
+  The program then ends by the signal that it received. It ends without finishing that work after
+  15 seconds, or at a second Ctrl-C.
 - A finding replaces an earlier one of the same seed and case in that folder. Other files are left.
 - `run` discards the parser's output, and parsers write no core files. What a parser leaves running
   is killed when it exits.

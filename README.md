@@ -55,24 +55,51 @@ anything, and its items, which fill the rest. Records nest at most 8 deep, count
 
 **Proved**
 
-- The pool refuses an address exactly while an attach holds it. Claiming, configuring or releasing
-  one address changes no other, and the pool only offers a configured address when none is free.
-- When an attach ends with an outcome, its address is configured if that is "configured", and is
-  released otherwise. Telling the outcome from how the process ended is only tested.
-- Each generated descriptor has the label of its finished bytes, and is never labeled valid unless
-  its declared length is its byte count. The format's other rules are only tested.
-- The shrinker only moves to a smaller descriptor with the same label, on which the parser was
-  reported to end in the same way, and only calls it minimal after one more such report. Running the
-  parser for it, saving the result and how small that gets are only tested.
+- *Seeds.* In the search, each attach is given the descriptor that the run's seed and the case's
+  number generate, and an attach queues its whole descriptor for its parser. That the seed is the
+  one from the command line, and that the bytes arrive, are only tested.
+- *Labels.* Each generated descriptor has the label of its finished bytes, and is never labeled
+  valid unless its declared length is its byte count. The format's other rules are only tested.
+- *One attach to an address.* The pool refuses an address exactly while an attach holds it, and a
+  parser is only started for an address that no other attach holds. Claiming, configuring or
+  releasing one address changes no other, and the pool only offers a configured address when none is
+  free.
+- *Giving up an address.* While the bus runs, an address is only configured or released once its own
+  parser is reported to have ended, and is configured exactly if that parser exited with 0. A parser
+  that couldn't be killed halts the bus, and no attach follows a halt. When the bus shuts down, it
+  stops the parsers before it releases the remaining addresses, even that parser's (see NOTES.md).
+- *Outcomes.* The way that a process ended is read as the table above says. Carrying that outcome to
+  the right case or finding is only tested.
+- *Reproducers.* However far shrinking got, a saved reproducer is one on which the parser was
+  reported to end in the same way, and has the same label. It's only called minimal after one more
+  such report, and if that last run ends otherwise, the unshrunk case is saved. Running the parser
+  for those reports, the file's name and note, and how small it gets are only tested.
+- *The audit.* It only passes if it noted no mistake and its claims equal its configurations plus
+  its releases. A run only counts as passed or failed if the bus never halted, every finding's save
+  succeeded and the audit passed. That the audit hears of each change, and the exit codes, are only
+  tested.
+
+These proofs take the standard library's word that a process has ended. It waits for all that a
+parser started, but gives up within 10 seconds on a process that it can't kill, such as one under
+sudo, and says so on standard error. That process's address may then be reused.
 
 **Checked by the compiler**
 
 - No path through the program drops a claimed address without configuring or releasing it, short of
-  a panic or a kill. The audit checks that again on every run, and that no address was shared.
-- The generator uses nothing but the seed and the case's number. A test pins its output for one seed.
+  a panic or a kill. Only the bus configures or releases one, or starts a process.
+- The generator uses nothing but the seed and the case's number.
+
+**Checked at run time**
+
+- `run` ends with the audit, which looks for a leaked or a shared address in books of its own.
 
 **Only tested**
 
-- An address is released only after its parser has exited, along with anything that it started. This
-  is tested in simulation and with real processes, including after a signal.
+- A seed gives the descriptors that it always has. Four seeds are pinned, and so is the effect of
+  each bit of a seed and of a case's number.
+- A parser and all that it started have really exited before its address is released. This is tested
+  in simulation and with real processes, including after a signal. A parser that can't be killed, or
+  that waits for the terminal, is only simulated.
+- Findings are saved after SIGINT, SIGTERM or SIGHUP, even if the parsers are slow to die, and those
+  that were reported as saved outlast a power loss.
 - The labels agree with examples/parser.c on 5,000 descriptors.
