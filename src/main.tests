@@ -73,6 +73,12 @@ test "a number that is out of range is refused" with scenarios {
   })
 }
 
+test "the largest --jobs means as many as there are addresses" with scenarios {
+  with_tool(() => {
+    expect run_command("run --parser correct --cases 3 --jobs {Int.max_value()}").exit_code == 0
+  })
+}
+
 test "replay says whether the parser did right" with scenarios {
   with_tool(() => {
     write_file("good", samples.keyboard())
