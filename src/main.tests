@@ -79,6 +79,18 @@ test "the largest --jobs means as many as there are addresses" with scenarios {
   })
 }
 
+test "a run takes any numbers that its options allow" (
+  seed: u64,
+  jobs: Count,
+  addresses: Address,
+  extra_seconds: u32,
+) with scenarios {
+  with_tool(() => {
+    options = "--seed {seed} -j {jobs} --addresses {addresses} --timeout {1 + Int(extra_seconds)}s"
+    expect run_command("run --parser correct --cases 2 {options}").exit_code == 0
+  })
+}
+
 test "replay says whether the parser did right" with scenarios {
   with_tool(() => {
     write_file("good", samples.keyboard())
