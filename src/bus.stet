@@ -9,7 +9,7 @@ import ./verdict { Outcome }
 
 pub data Setup {
   parser: cli.Setting,
-  jobs: Size,
+  jobs: Int,
   addresses: Address,
   timeout: Duration,
   shows_output: Bool = false,
