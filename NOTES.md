@@ -2,6 +2,10 @@
 
 ## Open questions about the spec
 
+- **May the parser be inside the folder for findings?** `run --parser ./parser --out .` ends with
+  exit code 2 and asks for the parser to be moved, since the limits in package.stet don't let the
+  fuzzer start a program that it could overwrite. `may run anything` there would allow it, but
+  widening a limit is for the owner to approve.
 - **What becomes of the address of a parser that can't be killed?** Rules 2 and 4 can't both hold
   for it, unless the run waits forever. After 10 seconds the run stops, and no other attach begins.
   Since the spec asks for rule 2, the address is then released as the bus shuts down, and the audit

@@ -28,6 +28,7 @@ parser on a reproducer and see its output, or to get the descriptor that it was 
 `run --help` lists the options: `--seed`, `--cases`, `--jobs`, `--addresses`, `--timeout` and
 `--out`. The exit code is 0 if the parser passed, 1 if it failed, and 2 if the fuzzer had trouble,
 such as a parser that can't be started. Ctrl-C saves what has been found, and still runs the audit.
+The parser can't be kept inside the `--out` folder or ./findings.
 
 ## What a parser has to do
 

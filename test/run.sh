@@ -47,6 +47,10 @@ done
 expect_exit 1 replay original --parser ./buggy --timeout 60s
 expect_line "FAILED: crashed with signal 6 on a valid descriptor"
 
+# A parser inside the folder for findings is refused, with the reason (see NOTES.md).
+expect_exit 2 run --parser ./correct --cases 5 --out .
+grep -q "Move it out of the writable folder" err
+
 # The parser stops reading long before the end of this.
 head -c 50000000 /dev/zero > huge
 expect_exit 0 replay huge --parser ./correct --timeout 60s
