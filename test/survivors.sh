@@ -1,0 +1,56 @@
+#!/bin/sh
+# Checks with real processes that one which outlives its kill never shares its address.
+set -eu
+
+if ! command -v flock > /dev/null || ! command -v cc > /dev/null; then
+  echo "there is no flock, or no C compiler" > "$SKIP_FILE"
+  exit 0
+fi
+
+# `hold PID SECONDS` keeps a process from dying for that long, as a stuck driver would.
+cc -x c -o hold - <<'END'
+#include <stdio.h>
+#include <stdlib.h>
+#include <sys/ptrace.h>
+#include <unistd.h>
+
+int main(int count, char **words) {
+  if (count != 3) return 2;
+  int is_held = ptrace(PTRACE_SEIZE, atoi(words[1]), 0, PTRACE_O_TRACEEXIT) == 0;
+  fclose(fopen(is_held ? "held" : "refused", "w"));
+  if (is_held) sleep(atoi(words[2]));
+}
+END
+
+# This parser locks its address, and its first copy runs $FIRST.
+cat > parser <<'END'
+#!/bin/sh
+exec 9> "lock-$1"
+flock -n 9 || echo "$1" >> shared
+if mkdir first 2> /dev/null; then eval "$FIRST"; fi
+exit 65
+END
+chmod +x parser
+
+# Fuzzes with one address. The process that $1 names in the file pid is held for $2 seconds.
+fuzz() {
+  rm -rf first pid held shared
+  FIRST=$1 "$PROGRAM" run --parser ./parser --seed 1 --cases 2 --addresses 1 --timeout 2s \
+    > out 2> err &
+  fuzzer=$!
+  for _ in $(seq 600); do [ ! -s pid ] || break; sleep 0.05; done
+  ./hold "$(cat pid)" "$2" &
+  holder=$!
+  code=0
+  wait "$fuzzer" || code=$?
+  kill "$holder" 2> /dev/null || true
+  wait "$holder" 2> /dev/null || true
+  if [ -e refused ]; then echo "ptrace isn't allowed" > "$SKIP_FILE"; exit 0; fi
+  [ ! -e shared ] || { echo "$1: the address was shared"; cat out err; exit 1; }
+  flock -w 30 lock-1 true
+}
+
+# A parser that hangs and can't be killed stops the run.
+fuzz 'echo $$ > pid; exec sleep 100' 60
+[ "$code" = 2 ]
+grep -q "couldn't be killed" err
