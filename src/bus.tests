@@ -131,3 +131,34 @@ test "a parser that waits for the terminal halts the bus, and is killed" {
   expect Ledger.releases == 1 and Ledger.problems().is_empty()
   expect before Ledger.released(_) { Exec.wait returned :killed(9) }
 }
+
+type FewJobs = Int where 1 <= it <= 4
+type FewAttaches = Int where 1 <= it <= 12
+
+test "once any process has outlived its parser, no address is configured or given out again" (
+  jobs: FewJobs,
+  last_attach: FewAttaches,
+) {
+  var is_halted = false, started = 0, counts = (0, 0)
+  with_bus(setup(jobs, 4), (edit bus) => {
+    while started < last_attach + 8 {
+      while bus.vacancy() is some(address) {
+        started += 1
+        bus.attach(started, address, "descriptor".bytes)
+      }
+
+      // A process that its parser's tree has given up on passes to the fuzzer.
+      if started >= last_attach and Exec.orphans.is_empty() {
+        Exec.orphans.push(exec.Orphan { pid: 999, is_running: true })
+        counts = (Ledger.claims, Ledger.configurations)
+      }
+
+      _ = bus.wait()
+    }
+  }) catch :cannot_run(_) {
+    is_halted = true
+  }
+
+  expect (Ledger.claims, Ledger.configurations) == counts
+  expect is_halted and Ledger.problems().is_empty()
+}

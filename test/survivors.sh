@@ -54,3 +54,19 @@ fuzz() {
 fuzz 'echo $$ > pid; exec sleep 100' 60
 [ "$code" = 2 ]
 grep -q "couldn't be killed" err
+
+# So does a process that a parser leaves behind, even if that parser answered in time.
+fuzz 'sleep 100 & echo $! > pid; until [ -e held ] || [ -e refused ]; do sleep 0.05; done' 60
+[ "$code" = 2 ]
+grep -q "process $(cat pid), .* couldn't be killed" err
+
+# One that's only slow to die is waited for, and the run goes on.
+fuzz 'echo $$ > pid; exec sleep 100' 5
+[ "$code" = 1 ]
+grep -q "^tried 2 cases" out
+
+# So is a parser that kills the process that watches it, and leaves another running.
+fuzz 'sleep 2 & echo $! > pid; until [ -e held ] || [ -e refused ]; do sleep 0.05; done
+  kill -KILL $PPID' 0
+[ "$code" = 1 ]
+grep -q "^tried 2 cases" out
