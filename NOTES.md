@@ -9,7 +9,8 @@
 - **What becomes of the address of a parser that can't be killed?** Rules 2 and 4 can't both hold
   for it, unless the run waits forever. After 10 seconds the run stops, and no other attach begins.
   Since the spec asks for rule 2, the address is then released as the bus shuts down, and the audit
-  passes, though that parser may still be running.
+  passes, though that parser may still be running. The alternative is to keep the address, and fail
+  the audit.
 - **What happens once configured devices hold the whole pool?** The spec marks an address
   configured and never frees it, so a pool of 8 would end a run after 8 good descriptors. Since the
   bus is hot-plug, the device that was configured longest ago is unplugged when no address is free.
@@ -57,4 +58,6 @@
 - `run` discards the parser's output, and parsers write no core files. What a parser leaves running
   is killed when it exits.
 - A parser that can't be started or killed, or that waits for the terminal, ends the run with exit
-  code 2, and isn't a finding.
+  code 2, and isn't a finding. So does a process that it started and that can't be killed.
+- While a parser's process is slow to die, no address is given up and no attach begins. Any process
+  that's orphaned below the fuzzer after the run has begun counts as a parser's.

@@ -66,9 +66,10 @@ anything, and its items, which fill the rest. Records nest at most 8 deep, count
   releasing one address changes no other, and the pool only offers a configured address when none is
   free.
 - *Giving up an address.* While the bus runs, an address is only configured or released once its own
-  parser is reported to have ended, and is configured exactly if that parser exited with 0. A parser
-  that couldn't be killed halts the bus, and no attach follows a halt. When the bus shuts down, it
-  stops the parsers before it releases the remaining addresses, even that parser's (see NOTES.md).
+  parser is reported to have ended, and the system then lists no process that outlived a parser. It's
+  configured exactly if that parser exited with 0. No attach follows a halt. When the bus shuts down,
+  it tries to kill the parsers and then releases the remaining addresses, even if one of those
+  parsers is still running (see NOTES.md).
 - *Outcomes.* The way that a process ended is read as the table above says. Carrying that outcome to
   the right case or finding is only tested.
 - *Reproducers.* However far shrinking got, a saved reproducer is one on which the parser was
@@ -80,9 +81,9 @@ anything, and its items, which fill the rest. Records nest at most 8 deep, count
   succeeded and the audit passed. That the audit hears of each change, and the exit codes, are only
   tested.
 
-These proofs take the standard library's word that a process has ended. It waits for all that a
-parser started, but gives up within 10 seconds on a process that it can't kill, such as one under
-sudo, and says so on standard error. That process's address may then be reused.
+Looking for processes that outlived a parser needs Linux with /proc. Elsewhere the fuzzer takes the
+standard library's word that a parser has ended. That soon gives up on a process that it can't kill,
+and says so on standard error, and the address may then be reused.
 
 **Checked by the compiler**
 
@@ -99,8 +100,9 @@ sudo, and says so on standard error. That process's address may then be reused.
 - A seed gives the descriptors that it always has. Four seeds are pinned, and so is the effect of
   each bit of a seed and of a case's number.
 - A parser and all that it started have really exited before its address is released. This is tested
-  in simulation and with real processes, including after a signal. A parser that can't be killed, or
-  that waits for the terminal, is only simulated.
+  in simulation and with real processes, including after a signal. One that's slow to die is waited
+  for, and one that can't be killed halts the bus. A parser that waits for the terminal is only
+  simulated.
 - Findings are saved after SIGINT, SIGTERM or SIGHUP, even if the parsers are slow to die, and those
   that were reported as saved outlast a power loss.
 - The labels agree with examples/parser.c on 5,000 descriptors.

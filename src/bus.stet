@@ -5,6 +5,7 @@ import cli
 import exec
 import tasks
 import ./pool { Address, Lease, Pool }
+import ./survivors { Watch }
 import ./verdict { Outcome }
 
 pub data Setup {
@@ -36,6 +37,7 @@ pub type Bus {
   setup: Setup,
   pool: Pool,
   parsers: Children<Address>,
+  watch: Watch,
   attaches: Map<Address, Attach>,
   // A parser only gets its descriptor in `wait`, so its time mustn't begin to run before then.
   untimed: List<Address> = [],
@@ -52,6 +54,7 @@ pub fn with_bus(setup: Setup, work: fn(edit Bus) fails Halt) {
     setup,
     pool: Pool.new(setup.addresses),
     parsers: Children.new(0),
+    watch: Watch.begin(),
     attaches: Map(),
   }
 
@@ -132,6 +135,11 @@ pub fn Bus.wait(edit self) -> List<Ended> {
       and (outcome is :configured) == (run.status is :exited(0))
   }
 
+  // That news isn't enough, since it also comes for a parser whose processes were given up on.
+  claim before Bus.settle(_, _, _) {
+    after Children.wait returned _ { Watch.wait_for_survivors returned _ }
+  }
+
   // If a parser can't be killed or run, the bus halts.
   claim if succeeds {
     every Children<Address>.next(_) returned event {
@@ -142,6 +150,7 @@ pub fn Bus.wait(edit self) -> List<Ended> {
   while @untimed.pop() is some(address) { @parsers.set_time_limit(address, @setup.timeout) }
   @parsers.wait()
   if tasks.is_canceled() { fail Halt.interrupted }
+  @watch.wait_for_survivors()
 
   var ended = List<Ended>()
   while @parsers.next() is some(event) {

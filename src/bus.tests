@@ -162,3 +162,36 @@ test "once any process has outlived its parser, no address is configured or give
   expect (Ledger.claims, Ledger.configurations) == counts
   expect is_halted and Ledger.problems().is_empty()
 }
+
+test "a child that the fuzzer began with isn't taken for a parser's" {
+  Exec.orphans.push(exec.Orphan { pid: 999, is_running: true })
+  expect attach_many(4).size == 4
+}
+
+test "a system that can't adopt processes is still fuzzed" {
+  Exec.adopt_orphans.answer_next(:failed(:unsupported))
+  expect attach_many(4).size == 4
+}
+
+test "the bus halts if it can't tell whether a process outlived its parser" {
+  if each(true, false) {
+    Exec.adopt_orphans.answer_next(:failed(:denied))
+  } else {
+    Exec.adopted.answer_next(:ok([]))
+    Exec.adopted.answer_next(:failed(:busy))
+  }
+
+  expect attach_many(4) fails :cannot_run(_)
+  expect Ledger.configurations == 0 and Ledger.problems().is_empty()
+}
+
+test "an interruption doesn't wait for a process that outlived its parser" {
+  start = Clock.monotonic()
+  expect tasks.limit_waits(5s, () => with_bus(setup(1, 1), (edit bus) => {
+    bus.attach(1, 1, "descriptor".bytes)
+    Exec.orphans.push(exec.Orphan { pid: 999, is_running: true })
+    _ = bus.wait()
+  })) fails :interrupted
+
+  expect Clock.monotonic() - start < 6s and Ledger.problems().is_empty()
+}
