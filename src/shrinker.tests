@@ -76,3 +76,19 @@ test "a descriptor isn't called minimal until removing each of its bytes has bee
   smallest = shrink(bytes, tried => crash_if(tried == bytes or tried == shorter)).smallest
   expect smallest == if label(shorter) == label(bytes) { shorter } else { bytes }
 }
+
+// Returns how many of a shrinking's attempts hang, and so cost a whole timeout each.
+fn count_hangs(bytes: [u8], hangs: fn([u8]) -> Bool) -> Int {
+  var count = 0
+  _ = shrink(bytes, tried => {
+    if not hangs(tried) { return :rejected }
+    count += 1
+    :hung
+  })
+
+  count
+}
+
+test "a hang on two characters of a long descriptor is shrunk in a few timeouts" {
+  expect count_hangs(generate(1, 126).bytes, bytes => bytes.count(byte => byte == '%') >= 2) <= 30
+}
