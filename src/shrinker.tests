@@ -92,3 +92,23 @@ fn count_hangs(bytes: [u8], hangs: fn([u8]) -> Bool) -> Int {
 test "a hang on two characters of a long descriptor is shrunk in a few timeouts" {
   expect count_hangs(generate(1, 126).bytes, bytes => bytes.count(byte => byte == '%') >= 2) <= 30
 }
+
+test "however long a case is, a hang that needs two of its bytes is shrunk in a minute's timeouts" {
+  trigger: u8 = each('%', 0)
+  for number in 1..=250 {
+    bytes = generate(1, number).bytes
+    if bytes.count(byte => byte == trigger) < 2 { continue }
+    expect count_hangs(bytes, tried => tried.count(byte => byte == trigger) >= 2) <= 60
+  }
+}
+
+test "a failure that needs many scattered bytes doesn't make the shrinker start over for each" {
+  bytes = generate(1, each(75, 126, 231)).bytes
+  var attempts = 0
+  _ = shrink(bytes, tried => {
+    attempts += 1
+    crash_if(tried.count(byte => byte == 3) >= 100)
+  })
+
+  expect attempts <= 2 * bytes.size
+}
