@@ -19,9 +19,11 @@ type Lengths = every_one | true_ones | unchanged
 // Replaces `range` with `kept`, which is a part of it, and takes `items` off the nearest count.
 data Cut { range: Range, lengths: Lengths, items: Int = 0, kept: Range = Range { from: 0, to: 0 } }
 
+// The cuts that remove the most come first, and those of one size go from front to back.
+fn Cut.rank(self) -> (Int, Int) { (@kept.size() - @range.size(), @range.from) }
+
 pub type Cuts { bytes: List<u8>, spans: List<Span>, cuts: List<Cut> }
 
-// The cuts that remove the most come first.
 pub fn Cuts.of(bytes: [u8]) -> Cuts {
   spans = find_spans(bytes)
   var cuts = List<Cut>()
@@ -39,11 +41,16 @@ pub fn Cuts.of(bytes: [u8]) -> Cuts {
     for range in runs(bytes.size) { cuts.push(Cut { range, lengths }) }
   }
 
-  cuts.sort_by_int(cut => cut.kept.size() - cut.range.size())
+  cuts.sort_by(cut => cut.rank())
   Cuts { bytes, spans, cuts }
 }
 
 pub fn Cuts.count(self) -> Size { @cuts.size }
+
+// Returns the position of the first cut that doesn't rank before one of another descriptor's.
+pub fn Cuts.position_like(self, other: Cuts, index: Int) -> Size {
+  @cuts.partition_point(cut => cut.rank() < other.cuts[index].rank())
+}
 
 // Returns the descriptor that one of the cuts leaves.
 pub fn Cuts.apply(self, index: Int) -> List<u8> {

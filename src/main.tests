@@ -206,7 +206,7 @@ test "a finding is saved as a minimal descriptor, with its seed" with scenarios 
         2 cases, first case 21 at address 7, shrunk from 124 bytes to 47
         out/a/seed-1-case-21.bin
       2 findings
-      addresses: 50 claimed = 12 configured + 38 released
+      addresses: 48 claimed = 12 configured + 36 released
       audit passed: 6 configured and 2 in the pool
 
       """

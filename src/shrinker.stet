@@ -83,8 +83,9 @@ pub fn Shrinker.report(edit self, outcome: Outcome) {
   (@stage, @candidate) = @proposer.next_step(@smallest)
 }
 
-// Goes round the cuts of the smallest descriptor. After a success it carries on from the same
-// place, since the cuts before it have just failed, and it stops after a whole round of failures.
+// Goes round the cuts of the smallest descriptor. After a success it carries on with cuts of the
+// same size and place, since those before have just failed. It stops after a whole round of
+// failures.
 type Proposer {
   cuts: Cuts,
   position: Size = 0,
@@ -93,7 +94,8 @@ type Proposer {
 }
 
 fn Proposer.move_to(edit self, smallest: [u8]) {
-  self = Proposer { cuts: Cuts.of(smallest), position: @position }
+  cuts = Cuts.of(smallest)
+  self = Proposer { position: cuts.position_like(@cuts, @position), cuts }
 }
 
 fn Proposer.next_step(edit self, smallest: [u8]) -> (Stage, List<u8>) {
