@@ -112,3 +112,9 @@ test "a failure that needs many scattered bytes doesn't make the shrinker start 
 
   expect attempts <= 2 * bytes.size
 }
+
+test "a level of nesting is removed even if it holds several records that matter" {
+  bytes = device([function([string("first"), string("second")])])
+  shrunk = shrink(bytes, tried => crash_if(tried.contains("first") and tried.contains("second")))
+  expect shrunk.smallest == device([string("first"), string("second")])
+}
