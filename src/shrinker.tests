@@ -1,3 +1,5 @@
+import random
+import ./draft { Draft }
 import ./generator { generate }
 import ./samples { device, endpoint, function, keyboard, nested, record, string }
 
@@ -117,4 +119,40 @@ test "a level of nesting is removed even if it holds several records that matter
   bytes = device([function([string("first"), string("second")])])
   shrunk = shrink(bytes, tried => crash_if(tried.contains("first") and tried.contains("second")))
   expect shrunk.smallest == device([string("first"), string("second")])
+}
+
+type Removal = whole_record | level | character
+
+// Makes one of the removals that define "minimal" in NOTES.md, without any of the cuts' code.
+fn without(outline: Draft, removal: Removal, at: Int) -> Draft {
+  var records = copy outline.records
+  end = outline.subtree_end(at)
+  match removal {
+    :whole_record => records.remove_range(at, end)
+    :level => {
+      for edit inner in records[at + 1..end] { inner.depth -= 1 }
+      _ = records.remove(at)
+    }
+    :character => if records[at].characters > 0 {
+      (_, size) = records[at].body.decode_char(0) else panic("the string is valid")
+      records[at].body.remove_range(0, size)
+      records[at].characters -= 1
+    }
+  }
+
+  Draft { records }
+}
+
+test "a descriptor isn't called minimal if a record, a level or a character can go" (
+  seed: u64,
+  removal: Removal,
+) {
+  var rng = random.new(seed)
+  outline = Draft.random(edit rng)
+  bytes = outline.encode()
+  for at in 1..outline.records.size {
+    smaller = without(outline, removal, at).encode()
+    if label(smaller) is not :valid { continue }
+    expect shrink(bytes, tried => crash_if(tried == bytes or tried == smaller)).smallest == smaller
+  }
 }
