@@ -35,6 +35,12 @@ pub fn Cuts.of(bytes: [u8]) -> Cuts {
         cuts.push(Cut { range, lengths })
       }
 
+      // A record's items all take its place, so its parent gains all but one.
+      if span.items.size > 1 {
+        kept = Range { from: span.items[0].from, to: span.range.to }
+        cuts.push(Cut { range: span.range, lengths, kept, items: 1 - span.items.size })
+      }
+
       for range in ancestors(spans, span) { cuts.push(Cut { range, lengths, kept: span.range }) }
     }
 
