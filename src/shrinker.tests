@@ -156,3 +156,18 @@ test "a descriptor isn't called minimal if a record, a level or a character can 
     expect shrink(bytes, tried => crash_if(tried == bytes or tried == smaller)).smallest == smaller
   }
 }
+
+test "a descriptor isn't called minimal until every cut that keeps its label has been tried" {
+  // With a false length outside and true ones inside, the last cut of a round is like no other.
+  var bytes = device([string("é"), function([endpoint()])])
+  bytes[0] += each(0, 100)
+  cuts = Cuts.of(bytes)
+  proposals = List.filled_by(cuts.count(), index => cuts.apply(index))
+  var shrinker = Shrinker.new(bytes, :hung), tried = Set<List<u8>>()
+  while shrinker.stage is :shrinking {
+    tried.add(shrinker.candidate)
+    shrinker.report(:rejected)
+  }
+
+  expect tried == Set.of(proposals.filter(smaller => label(smaller) == label(bytes)))
+}
