@@ -140,6 +140,9 @@ pub fn Bus.wait(edit self) -> List<Ended> {
     after Children.wait returned _ { Watch.wait_for_survivors returned _ }
   }
 
+  // No attach ends without the caller hearing of it, so no case goes unjudged.
+  claim if succeeds { result.size == Bus.settle.calls.size }
+
   // If a parser can't be killed or run, the bus halts.
   claim if succeeds {
     every Children<Address>.next(_) returned event {

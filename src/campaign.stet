@@ -22,6 +22,9 @@ pub fn run(setup: Setup, seed: u64, cases: Int, folder: Path) -> Conclusion {
       == (with_bus never failed and report returned true and print_audit returned true)
   }
 
+  // A parser with a finding never passes, and one with none never fails.
+  claim if succeeds and result is not :trouble { (result is :failed) == (Finding.save called) }
+
   // A folder that can't be made should stop the run before it has any findings to lose.
   io.make_folders(folder)
   Console.print("seed {seed}")
