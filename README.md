@@ -66,10 +66,10 @@ anything, and its items, which fill the rest. Records nest at most 8 deep, count
   releasing one address changes no other, and the pool only offers a configured address when none is
   free.
 - *Giving up an address.* While the bus runs, an address is only configured or released once its own
-  parser is reported to have ended, and the system then lists no process that outlived a parser. It's
-  configured exactly if that parser exited with 0. No attach follows a halt. When the bus shuts down,
-  it tries to kill the parsers and then releases the remaining addresses, even if one of those
-  parsers is still running (see NOTES.md).
+  parser is reported to have ended, and a look for processes that outlived a parser has found none.
+  It's configured exactly if that parser exited with 0. No attach follows a halt. When the bus shuts
+  down, it tries to kill the parsers and then releases the remaining addresses, even if one of those
+  parsers is still running (see NOTES.md). That the look finds every such process is only tested.
 - *Outcomes.* The way that a process ended is read as the table above says. Carrying that outcome to
   the right case or finding is only tested.
 - *Reproducers.* However far shrinking got, a saved reproducer is one on which the parser was
@@ -78,8 +78,8 @@ anything, and its items, which fill the rest. Records nest at most 8 deep, count
   for those reports, the file's name and note, and how small it gets are only tested.
 - *The audit.* It only passes if it noted no mistake and its claims equal its configurations plus
   its releases. A run only counts as passed or failed if the bus never halted, every finding's save
-  succeeded and the audit passed. That the audit hears of each change, and the exit codes, are only
-  tested.
+  succeeded and the audit passed, and it then fails exactly if it saved a finding. That the audit
+  hears of each change, and the exit codes, are only tested.
 
 Looking for processes that outlived a parser needs Linux with /proc. Elsewhere the fuzzer takes the
 standard library's word that a parser has ended. That soon gives up on a process that it can't kill,
@@ -105,4 +105,5 @@ and says so on standard error, and the address may then be reused.
   simulated.
 - Findings are saved after SIGINT, SIGTERM or SIGHUP, even if the parsers are slow to die, and those
   that were reported as saved outlast a power loss.
+- A reproducer that's called minimal has no byte, character, record or level of nesting to spare.
 - The labels agree with examples/parser.c on 5,000 descriptors.
