@@ -26,6 +26,7 @@ fn parser(name: Str) -> u8 {
       0
     }
     ("erratic", _) => crash_erratically(bytes)
+    ("flaky", _) if is_planned_crash(bytes) => 3
     (_, :valid) => 0
     else => 65
   }
@@ -46,7 +47,31 @@ fn crash_erratically(bytes: [u8]) -> u8 {
 }
 
 fn crash_name(code: u8, address: Str, bytes: [u8]) -> Text {
-  "{code}-at-{address}-on-{codec.hex(sha256.sha256(bytes))}"
+  "{code}-at-{address}-on-{digest(bytes)}"
+}
+
+fn digest(bytes: [u8]) -> Text { codec.hex(sha256.sha256(bytes)) }
+
+// A real crash comes again, but only at the address where it first came.
+type Crash = fluke | real
+
+// Has the parser named "flaky" crash on one case, and on none of its cuts.
+fn plan_crash(seed: u64, number: CaseNumber, crash: Crash) {
+  write_file("plans/{digest(generator.generate(seed, number).bytes)}", crash.name)
+}
+
+fn is_planned_crash(bytes: [u8]) -> Bool {
+  file: Path = "plans/{digest(bytes)}"
+  here = "at {Env.args()[0]}"
+  {
+    if not io.exists(file) { return false }
+    plan = io.read_text(file)
+    if plan == "fluke" { io.remove(file) }
+    if plan == "real" { io.save(file, here) }
+    Crash.from_name(plan) is not none or plan == here
+  } catch e {
+    panic("{e}")
+  }
 }
 
 fn with_tool(scene: fn()) {
@@ -269,6 +294,52 @@ test "a failure that doesn't repeat is saved whole, and says so" with scenarios 
     result = run_command("run --parser correct --seed 1 --cases 5")
     expect result.exit_code == 1 and result.stdout.contains("the failure didn't always repeat")
     expect read_file_bytes("findings/seed-1-case-1.bin") == generator.generate(1, 1).bytes
+  })
+}
+
+test "a fluke gives way to a later case that repeats" with scenarios {
+  with_tool(() => {
+    plan_crash(1, 2, :fluke)
+    plan_crash(1, 4, :real)
+    expect run_command("run --parser flaky --seed 1 --cases 4 --addresses 1") == CommandResult {
+      exit_code: 1,
+      stdout: """
+        seed 1
+        tried 4 cases, 1 of them valid
+        FAILED: crashed with exit code 3 on a descriptor whose declared length isn't its byte count
+          2 cases, such as case 4 at address 1, already minimal at 18 bytes
+          findings/seed-1-case-4.bin
+        1 finding
+        addresses: 113 claimed = 1 configured + 112 released
+        audit passed: 0 configured and 1 in the pool
+
+        """,
+    }
+
+    expect run_command("replay findings/seed-1-case-4.bin --parser flaky").exit_code == 1
+    expect read_file_bytes("findings/seed-1-case-2.bin") is none
+  })
+}
+
+test "if no case of a failure repeats, the first is saved" with scenarios {
+  with_tool(() => {
+    for number in [2, 4] { plan_crash(1, number, :fluke) }
+    expect run_command("run --parser flaky --seed 1 --cases 4 --addresses 1") == CommandResult {
+      exit_code: 1,
+      stdout: """
+        seed 1
+        tried 4 cases, 1 of them valid
+        FAILED: crashed with exit code 3 on a descriptor whose declared length isn't its byte count
+          2 cases, first case 2 at address 1, left at 6 bytes, since the failure didn't always repeat
+          findings/seed-1-case-2.bin
+        1 finding
+        addresses: 113 claimed = 1 configured + 112 released
+        audit passed: 0 configured and 1 in the pool
+
+        """,
+    }
+
+    expect read_file_bytes("findings/seed-1-case-2.bin") == generator.generate(1, 2).bytes
   })
 }
 
