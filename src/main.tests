@@ -343,6 +343,72 @@ test "if no case of a failure repeats, the first is saved" with scenarios {
   })
 }
 
+// These twelve cases of seed 193 all have a wrong length, so crashes on them are one failure.
+const alike: [CaseNumber; 12] = [4, 7, 8, 11, 13, 15, 17, 19, 30, 35, 38, 40]
+
+// Fuzzes a parser that crashes as planned on each of those cases, and checks what's reported.
+fn expect_first_repeating_case_is_saved(plan: [Crash?]) {
+  var failing = List<(CaseNumber, Crash)>()
+  for at, planned in plan {
+    crash = planned else continue
+    plan_crash(193, alike[at], crash)
+    failing.push((alike[at], crash))
+  }
+
+  output = run_command("run --parser flaky --seed 193 --cases 40").stdout
+  expect saved_files(output).size == min(failing.size, 1)
+  (first, _) = failing.first() else return
+  repeating = failing.first_items(10).first_where(((_, crash)) => crash is :real)
+  number = if repeating is some((found, _)) { found } else { first }
+
+  file = "findings/seed-193-case-{number}.bin"
+  expect saved_files(output)[0] == file and noted(file, "case") == "{number}"
+  address = noted(file, "address")
+  which = if number == first { "first" } else { "such as" }
+  count = failing.size.with_noun("case", "cases")
+  expect output.contains("  {count}, {which} case {number} at address {address}, ")
+  expect output.contains("didn't always repeat") == (repeating is none)
+  expect run_command("replay {file} --parser flaky --address {address}").exit_code
+    == if repeating is none { 0 } else { 1 }
+}
+
+test "whichever cases are flukes, the first one that repeats is saved" (plan: [Crash?; 12])
+    with scenarios {
+  with_tool(() => expect_first_repeating_case_is_saved(plan))
+}
+
+test "a failure's tenth case is tried, but not its eleventh" with scenarios {
+  with_tool(() => {
+    flukes = each(9, 10)
+    var plan = List<Crash?>()
+    for at in 0..alike.size {
+      plan.push(if at < flukes { Crash.fluke } else { Crash.real })
+    }
+
+    expect_first_repeating_case_is_saved(plan)
+  })
+}
+
+test "an interruption saves the case that was being shrunk" with scenarios {
+  with_tool(() => {
+    plan_crash(1, 2, :fluke)
+    plan_crash(1, 4, :real)
+
+    // Case 2 takes the attaches from the 5th to the 12th, and case 4 those up to the 113th.
+    (attaches, which, number) = each((8, "first", 2), (50, "such as", 4))
+    process = start_command("run --parser flaky --seed 1 --cases 4 --addresses 1")
+    for _ in 0..1000 {
+      if Exec.calls.count(words => words[0] == "flaky") < attaches { _ = tasks.sleep(1ms) }
+    }
+
+    process.signal(:int)
+    expect process.wait_for_exit(20s) == 130
+    expect process.stdout().contains("2 cases, {which} case {number} at address 1, partly shrunk")
+    expect read_file_bytes("findings/seed-1-case-{number}.bin")
+      == generator.generate(1, number).bytes
+  })
+}
+
 test "a folder that can't be made stops the run before it begins" with scenarios {
   with_tool(() => {
     write_file("taken", "")
