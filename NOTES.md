@@ -11,9 +11,6 @@
   Since the spec asks for rule 2, the address is then released as the bus shuts down, and the audit
   passes, though that parser may still be running. The alternative is to keep the address, and fail
   the audit.
-- **Should a failure that doesn't repeat give way to the next case?** Only the lowest case of each
-  failure is saved. If that one was a fluke, as on a busy machine, later cases that really do fail
-  in that way are counted, but none is named or saved. The alternative is to shrink the next one.
 - **Should findings be saved sooner, and kept apart?** They're saved as the run ends, so `kill -9`
   or a power cut loses them all, though the printed seed finds them again. And a run with the same
   seed and folder replaces a finding of the same case, even another parser's. The alternative is to
@@ -48,22 +45,24 @@
   once than there are addresses, whatever `--jobs` says.
 - About a quarter of the cases are valid. A case depends only on its seed and number, but the
   address that it gets depends on timing.
-- Of the cases that fail in the same way, only the one with the lowest number is shrunk and saved.
+- Of the cases that fail in the same way, only one is saved. The first ten by number are shrunk in
+  turn, until one repeats. The report says `such as case 4` if that isn't the first, and its count
+  covers them all. The file's name and note are the saved case's.
 - "Minimal" means that removing a byte, a character, a record or a level of nesting loses the
   failure. Bytes are never simplified, and a quite different descriptor might be smaller.
-- A finding is shrunk at the address where it failed, which unplugs a device there even if another
+- A case is shrunk at the address where it failed, which unplugs a device there even if another
   address is free. `replay` uses address 1 unless it's given `--address`.
 - A parser gets at least `--timeout`. If it has ended by the time a busy fuzzer looks, it counts by
   how it ended, so a very short timeout isn't exact.
 - Each running parser takes a few open files, so `-j 127` needs a limit above 256.
 - Shrinking attaches count in the audit, so it shows more claims than there were cases.
 - Shrinking has no time limit, and each attempt that hangs costs a whole `--timeout`.
-- A reproducer is run once more at the end. If it doesn't fail in the same way, the unshrunk case is
-  saved and marked as not repeating, and is still a finding. A timeout that's too short for a busy
-  machine shows up like that.
-- After an interruption, a finding is saved as far as it was shrunk, and is marked "partly shrunk".
-  The program then ends by the signal that it received. It ends without finishing that work after
-  15 seconds, or at a second Ctrl-C.
+- A case repeats if its reproducer fails in the same way when it's run once more at the end. If none
+  does, the first case is saved unshrunk and marked as not repeating, and is still a finding. A
+  timeout that's too short for a busy machine shows up like that.
+- After an interruption, the case that was being shrunk is saved as far as it got, and is marked
+  "partly shrunk". The program then ends by the signal that it received. It ends without finishing
+  that work after 15 seconds, or at a second Ctrl-C.
 - A run leaves the other files in its folder alone.
 - `run` discards the parser's output, and parsers write no core files. What a parser leaves running
   is killed when it exits.

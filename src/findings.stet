@@ -2,31 +2,70 @@
 import codec
 import io
 import ./bus { Bus }
-import ./search { Failure }
+import ./search { Failure, Sighting }
 import ./shrinker { Shrinker }
+import ./verdict { Outcome }
 
-pub type Finding { failure: Failure, shrinker: Shrinker, is_attached: Bool = false }
+// The shrinker works on one of the failure's sightings. The `flukes` before it didn't repeat.
+pub type Finding {
+  failure: Failure,
+  flukes: Size = 0,
+  shrinker: Shrinker,
+  is_attached: Bool = false,
+}
   // What's being shrunk is the failure that the finding reports.
-  claim @shrinker.verdict == @failure.verdict and @shrinker.failed_on.has(@failure.case.bytes)
+  claim @shrinker.verdict == @failure.verdict
+  claim @flukes < @failure.sightings.size
+    and @shrinker.failed_on.has(@failure.sightings[@flukes].case.bytes)
+
+  // A failure is never said not to repeat while it has another case to try.
+  claim if @shrinker.stage is :unrepeatable { @flukes == @failure.sightings.size - 1 }
 
 pub fn Finding.new(failure: Failure) -> Finding {
-  Finding { failure, shrinker: Shrinker.new(failure.case.bytes, failure.verdict.outcome) }
+  Finding { failure, shrinker: shrinker_for(failure, 0) }
+}
+
+fn shrinker_for(failure: Failure, position: Size) -> Shrinker {
+  Shrinker.new(failure.sightings[position].case.bytes, failure.verdict.outcome)
+}
+
+// Takes the parser's outcome on the shrinker's candidate.
+fn Finding.report(edit self, outcome: Outcome) {
+  require not @shrinker.is_done()
+
+  // A case is only given up when its last run ends in another way, and none is skipped.
+  claim @flukes == old @flukes
+    or (@flukes == old @flukes + 1
+      and old @shrinker.stage is :confirming
+      and outcome != @failure.verdict.outcome)
+
+  @shrinker.report(outcome)
+  if @shrinker.stage is :unrepeatable and @flukes + 1 < @failure.sightings.size {
+    @flukes += 1
+    @shrinker = shrinker_for(@failure, @flukes)
+  }
+}
+
+// Returns the case that's being shrunk, or that was. If none repeated, it's the first.
+fn Finding.sighting(self) -> read Sighting {
+  @failure.sightings[if @shrinker.stage is :unrepeatable { 0 } else { @flukes }]
 }
 
 // Shrinks all the findings at once. Each has one attach at a time, so its result doesn't depend on
-// timing, and stays at the address where it failed, in case that matters to the parser.
+// timing, and shrinks each case at the address where it failed, in case that matters to the parser.
 pub fn shrink_all(edit findings: [Finding], edit bus: Bus) {
   while findings.any(finding => not finding.shrinker.is_done()) {
     for index, edit finding in findings {
       if finding.is_attached or finding.shrinker.is_done() { continue }
-      if not bus.has_room_at(finding.failure.address) { continue }
-      bus.attach(index, finding.failure.address, finding.shrinker.candidate)
+      address = finding.sighting().address
+      if not bus.has_room_at(address) { continue }
+      bus.attach(index, address, finding.shrinker.candidate)
       finding.is_attached = true
     }
 
     for ended in bus.wait() {
       edit finding = findings[ended.tag]
-      finding.shrinker.report(ended.outcome)
+      finding.report(ended.outcome)
       finding.is_attached = false
     }
   }
@@ -34,37 +73,41 @@ pub fn shrink_all(edit findings: [Finding], edit bus: Bus) {
 
 // If a failure comes and goes, the cuts that seemed to keep it can't be trusted.
 fn Finding.reproducer(self) -> [u8] {
-  claim if @shrinker.stage is :unrepeatable { result == @failure.case.bytes }
+  claim if @shrinker.stage is :unrepeatable { result == @failure.sightings[0].case.bytes }
   claim if @shrinker.stage is not :unrepeatable { result == @shrinker.smallest }
 
-  if @shrinker.stage is :unrepeatable { @failure.case.bytes } else { @shrinker.smallest }
+  if @shrinker.stage is :unrepeatable { @sighting().case.bytes } else { @shrinker.smallest }
 }
 
 fn Finding.shrinking(self) -> Text {
-  original = @failure.case.bytes.size.with_noun("byte", "bytes")
+  original = @sighting().case.bytes.size.with_noun("byte", "bytes")
   size = @reproducer().size.with_commas()
   match @shrinker.stage {
-    :minimal if @reproducer() == @failure.case.bytes => "already minimal at {original}"
+    :minimal if @reproducer() == @sighting().case.bytes => "already minimal at {original}"
     :minimal => "shrunk from {original} to {size}"
     :shrinking | :confirming => "partly shrunk from {original} to {size}"
     :unrepeatable => "left at {original}, since the failure didn't always repeat"
   }
 }
 
-fn Finding.name(self) -> Text { "seed-{@failure.case.seed}-case-{@failure.case.number}" }
+fn Finding.name(self) -> Text {
+  "seed-{@sighting().case.seed}-case-{@sighting().case.number}"
+}
 
 pub fn Finding.summary(self) -> Text {
-  Failure { verdict, case, address, count } = @failure
+  Failure { verdict, sightings, count } = @failure
+  Sighting { case, address } = @sighting()
   cases = count.with_noun("case", "cases")
+  which = if case.number == sightings[0].case.number { "first" } else { "such as" }
   "FAILED: {verdict.describe()}\n"
-    + "  {cases}, first case {case.number} at address {address}, {@shrinking()}"
+    + "  {cases}, {which} case {case.number} at address {address}, {@shrinking()}"
 }
 
 fn Finding.note(self) -> Text {
-  Failure { verdict, case, address, .. } = @failure
+  Sighting { case, address } = @sighting()
   mutations = case.mutations.map(mutation => mutation.name).join(", ")
   """
-    failure: {verdict.describe()}
+    failure: {@failure.verdict.describe()}
     seed: {case.seed}
     case: {case.number}
     mutations: {if mutations.is_empty() { "none" } else { mutations }}
@@ -75,11 +118,16 @@ fn Finding.note(self) -> Text {
     """
 }
 
+// Whether the search or the shrinker was told that the parser failed in this way on those bytes.
+spec fn Finding.has_failed_on(self, bytes: [u8]) -> Bool {
+  bytes == @failure.sightings[0].case.bytes or @shrinker.failed_on.has(bytes)
+}
+
 // Saves the reproducer, and beside it a note of where it came from. Returns the reproducer's path.
 pub fn Finding.save(self, folder: Path) -> Path {
   // However far the shrinking got, the first file has bytes on which the parser failed in this way.
   claim before io.save(_, bytes, _) {
-    io.save returned _ or (bytes == @reproducer() and @shrinker.failed_on.has(bytes))
+    io.save returned _ or (bytes == @reproducer() and @has_failed_on(bytes))
   }
 
   file: Path = "{folder}/{@name()}.bin"

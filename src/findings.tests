@@ -8,14 +8,15 @@ const crash = Outcome.killed(11)
 
 fn crash_on_case_1(seed: u64) -> Finding {
   case = generate(seed, 1)
-  Finding.new(Failure { verdict: judge(case.bytes, crash), case, address: 3, count: 1 })
+  sightings: List<Sighting> = [Sighting { case, address: 3 }]
+  Finding.new(Failure { verdict: judge(case.bytes, crash), sightings, count: 1 })
 }
 
 // Saves the finding, and returns the reproducer and the note that are then on the disk.
 fn saved(finding: Finding) -> (List<u8>, Text) {
   io.make_folders("out")
   bytes = io.read(finding.save("out"))
-  (bytes, io.read_text("out/seed-{finding.failure.case.seed}-case-1.txt"))
+  (bytes, io.read_text("out/seed-{finding.sighting().case.seed}-case-1.txt"))
 }
 
 test "wherever shrinking stops, the parser has failed on what's saved" (
@@ -23,14 +24,14 @@ test "wherever shrinking stops, the parser has failed on what's saved" (
   crashes: List<Bool>,
 ) {
   var finding = crash_on_case_1(seed)
-  original = copy finding.failure.case.bytes
+  original = generate(seed, 1).bytes
   var last_crash = copy original, is_unrepeatable = false
   for has_crashed in crashes {
     if finding.shrinker.is_done() { break }
     tried = copy finding.shrinker.candidate
     is_unrepeatable = tried == last_crash and not has_crashed
     if has_crashed { last_crash = tried }
-    finding.shrinker.report(if has_crashed { crash } else { :rejected })
+    finding.report(if has_crashed { crash } else { :rejected })
   }
 
   (bytes, note) = saved(finding)
@@ -40,9 +41,9 @@ test "wherever shrinking stops, the parser has failed on what's saved" (
 
 test "a finding that is cut off keeps its last crash, and not the cut that was being tried" {
   var finding = crash_on_case_1(4)
-  finding.shrinker.report(:rejected)
+  finding.report(:rejected)
   crashed = copy finding.shrinker.candidate
-  finding.shrinker.report(crash)
+  finding.report(crash)
   expect finding.shrinker.candidate != crashed
 
   (bytes, note) = saved(finding)
@@ -53,8 +54,8 @@ test "a finding that is cut off keeps its last crash, and not the cut that was b
 test "a failure that stops repeating is saved whole, even after a cut seemed to keep it" {
   var finding = crash_on_case_1(4)
   original = generate(4, 1).bytes
-  finding.shrinker.report(crash)
-  while not finding.shrinker.is_done() { finding.shrinker.report(:rejected) }
+  finding.report(crash)
+  while not finding.shrinker.is_done() { finding.report(:rejected) }
   expect finding.shrinker.smallest.size < original.size
 
   expect saved(finding)

@@ -1,12 +1,18 @@
-// Tries a seed's cases on the parser, and keeps one case for each way in which it fails.
+// Tries a seed's cases on the parser, and keeps the first few cases for each way in which it fails.
 import ./bus { Bus }
 import ./generator { Case, generate }
 import ./pool { Address }
 import ./verdict { Outcome, Verdict }
 
-// `case` failed at `address`, and is the first of the `count` cases that got this verdict.
-pub data Failure { verdict: Verdict, case: Case, address: Address, count: Int }
-  where verdict.label == case.label
+// A failure's first case may be a fluke, so this many are kept to be shrunk.
+const max_sightings = 10
+
+// `case` failed at `address`.
+pub data Sighting { case: Case, address: Address }
+
+// `count` cases got this verdict, and `sightings` has the first of them, by number.
+pub data Failure { verdict: Verdict, sightings: List<Sighting>, count: Int }
+  where not sightings.is_empty() and sightings.all(each => each.case.label == verdict.label)
 
 pub type Search {
   pub readonly seed: u64,
@@ -43,26 +49,46 @@ fn Search.record(edit self, case: Case, address: Address, outcome: Outcome) {
   verdict = Verdict { outcome, label: case.label }
   if not verdict.is_failure() { return }
 
+  sighting = Sighting { case, address }
+  if edit @by_verdict.get(verdict) is some(failure) {
+    failure.add(sighting)
+  } else {
+    @by_verdict[verdict] = Failure { verdict, sightings: [sighting], count: 1 }
+  }
+}
+
+fn Failure.add(edit self, take sighting: Sighting) {
+  require sighting.case.label == @verdict.label
+
   // Parsers end in any order. Going by the case's number keeps that from changing the findings.
-  edit failure = @by_verdict.get_or_insert(verdict, Failure { verdict, case, address, count: 0 })
-  if case.number < failure.case.number { failure = Failure { ..failure, case, address } }
-  failure.count += 1
+  at = @sightings.count(earlier => earlier.case.number < sighting.case.number)
+  @sightings.insert(at, sighting)
+  @sightings.truncate(max_sightings)
+  @count += 1
 }
 
 pub fn Search.failures(self) -> List<Failure> {
-  @by_verdict.values().sorted_by(failure => failure.case.number)
+  @by_verdict.values().sorted_by(failure => failure.sightings[0].case.number)
 }
 
-test "each failure keeps its lowest case, in whatever order the parsers end" (numbers: List<u8>) {
-  var search = Search.new(1)
-  cases = numbers.map(number => generate(1, Int(number) + 1))
+test "each failure keeps its ten lowest cases, in whatever order the parsers end" (
+  numbers: List<u8>,
+  is_long: Bool,
+) {
+  var search = Search.new(1), cases = numbers.map(number => generate(1, Int(number) + 1))
+  if is_long {
+    cases.append(List.filled_by(60, at => generate(1, 1 + at * 37 % 60)))
+  }
+
   for case in cases { search.record(case, 1 + case.number % 127, :hung) }
 
   expect search.failures().sum(failure => failure.count) == cases.size
-  expect search.failures().map(failure => failure.case.number).is_sorted()
+  expect search.failures().map(failure => failure.sightings[0].case.number).is_sorted()
   for failure in search.failures() {
     alike = cases.filter(case => case.label == failure.verdict.label)
-    expect alike.map(case => case.number).min() == failure.case.number
-    expect failure.count == alike.size and failure.address == 1 + failure.case.number % 127
+    lowest = alike.map(case => case.number).sorted()
+    expect failure.sightings.map(each => each.case.number) == lowest.first_items(10)
+    expect failure.count == alike.size
+    expect failure.sightings.all(each => each.address == 1 + each.case.number % 127)
   }
 }
