@@ -17,6 +17,7 @@ fn parser(name: Str) -> u8 {
   match (name, label) {
     ("lenient", :wrong_length) => 0
     ("strict", _) => 65
+    ("gullible", _) => 0
     ("fussy", _) if bytes == generator.generate(1, 2).bytes => 70
     ("picky", _) if bytes == generator.generate(u64.max_value(), 2).bytes => 70
     ("third", _) if Env.args()[0] == "3" => 70
@@ -406,6 +407,32 @@ test "an interruption saves the case that was being shrunk" with scenarios {
     expect process.stdout().contains("2 cases, {which} case {number} at address 1, partly shrunk")
     expect read_file_bytes("findings/seed-1-case-{number}.bin")
       == generator.generate(1, number).bytes
+  })
+}
+
+test "an earlier reproducer is kept, and a run that's repeated adds no file" with scenarios {
+  with_tool(() => {
+    write_file("findings/seed-1-case-1.bin", "an earlier reproducer")
+    for _ in 0..2 {
+      expect run_command("run --parser gullible --seed 1 --cases 1 --addresses 1")
+        == CommandResult {
+          exit_code: 1,
+          stdout: """
+            seed 1
+            tried 1 case, 0 of them valid
+            FAILED: configured a descriptor with a record that runs past the end of its parent
+              1 case, first case 1 at address 1, shrunk from 30 bytes to 9
+              findings/seed-1-case-1-2.bin
+            1 finding
+            addresses: 6 claimed = 6 configured + 0 released
+            audit passed: 1 configured and 0 in the pool
+
+            """,
+        }
+    }
+
+    expect read_file("findings/seed-1-case-1.bin") == "an earlier reproducer"
+    expect read_file("findings/seed-1-case-1-3.bin") is none
   })
 }
 
