@@ -19,6 +19,18 @@ claim never uses bus.Bus.settle except [bus.Bus.wait]
 claim before bus.Bus.attach(_, _, _, _) { bus.Bus.wait never failed }
 claim never uses exec.start except [bus.Bus.attach]
 
+// The fuzzer never replaces or removes a reproducer. Only a note may take another file's place.
+claim before io.save(path, _, _) { path.bytes.ends_with(".txt") }
+
+claim never uses files except [
+  files.read,
+  io.make_folders,
+  io.save,
+  io.save_new,
+  io.sync,
+  exec.start,
+]
+
 // Fuzzes a host's descriptor parser.
 type Action =
   | run(Run)                               // fuzz a parser

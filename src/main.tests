@@ -5,7 +5,8 @@ import sha256
 import tasks
 import unix
 import server/scenarios {
-  CommandResult, power_loss, read_file, read_file_bytes, run_command, start_command, write_file,
+  CommandResult, check_concurrent, power_loss, read_file, read_file_bytes, run_command,
+  start_command, write_file,
 }
 import ./descriptor
 import ./samples
@@ -18,6 +19,7 @@ fn parser(name: Str) -> u8 {
     ("lenient", :wrong_length) => 0
     ("strict", _) => 65
     ("gullible", _) => 0
+    ("brittle", _) if bytes.size >= 28 => 3
     ("fussy", _) if bytes == generator.generate(1, 2).bytes => 70
     ("picky", _) if bytes == generator.generate(u64.max_value(), 2).bytes => 70
     ("third", _) if Env.args()[0] == "3" => 70
@@ -433,6 +435,48 @@ test "an earlier reproducer is kept, and a run that's repeated adds no file" wit
 
     expect read_file("findings/seed-1-case-1.bin") == "an earlier reproducer"
     expect read_file("findings/seed-1-case-1-3.bin") is none
+  })
+}
+
+// What a name's .bin may be before a run, compared with the reproducer that the run saves.
+type Earlier = absent | same | one_bit_off | longer | empty | folder
+
+test "whatever the folder holds, a finding takes the first name that costs no reproducer" (
+  earlier: [Earlier; 4],
+) with scenarios {
+  with_tool(() => {
+    run = "run --parser gullible --seed 1 --cases 1"
+    expect run_command("{run} --out fresh").exit_code == 1
+    bytes = read_file_bytes("fresh/seed-1-case-1.bin") else panic("it wasn't saved")
+    names = ["", "-2", "-3", "-4", "-5"].map(suffix => "findings/seed-1-case-1{suffix}")
+    for at, kind in earlier {
+      file = "{names[at]}.bin"
+      write_file("{names[at]}.txt", "an earlier note")
+      match kind {
+        :absent => {}
+        :same => write_file(file, bytes)
+        :one_bit_off => write_file(file, concat([[bytes[0] ^ 1], bytes[1..]]))
+        :longer => write_file(file, concat([bytes, [0]]))
+        :empty => write_file(file, "")
+        :folder => write_file("{file}/inside", "")
+      }
+    }
+
+    files_of = names.map(name => ("{name}.bin", "{name}.txt"))
+    var expected = files_of.map(((bin, note)) => (read_file_bytes(bin), read_file(note)))
+    chosen = earlier.find_where(kind => kind is :absent | :same) else 4
+    expected[chosen] = (bytes, read_file("fresh/seed-1-case-1.txt"))
+
+    result = run_command(run)
+    expect result.exit_code == 1 and saved_files(result.stdout) == [files_of[chosen].0[..]]
+    expect files_of.map(((bin, note)) => (read_file_bytes(bin), read_file(note))) == expected
+  })
+}
+
+test "two runs that save the same case at once keep both reproducers" with scenarios {
+  with_tool(() => {
+    run = "run --seed 1 --cases 1 --parser"
+    check_concurrent("{run} gullible", "{run} {each("brittle", "gullible")}")
   })
 }
 
