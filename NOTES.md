@@ -11,10 +11,6 @@
   Since the spec asks for rule 2, the address is then released as the bus shuts down, and the audit
   passes, though that parser may still be running. The alternative is to keep the address, and fail
   the audit.
-- **Should findings be saved sooner, and kept apart?** They're saved as the run ends, so `kill -9`
-  or a power cut loses them all, though the printed seed finds them again. And a run with the same
-  seed and folder replaces a finding of the same case, even another parser's. The alternative is to
-  save each as it's found, in a folder for each run.
 - **What happens once configured devices hold the whole pool?** The spec marks an address
   configured and never frees it, so a pool of 8 would end a run after 8 good descriptors. Since the
   bus is hot-plug, the device that was configured longest ago is unplugged when no address is free.
@@ -38,6 +34,7 @@
 5. A shrunk reproducer still makes the parser fail in the same way.
 6. A descriptor's declared length is checked against its actual byte count before it is labeled, so
    one with a wrong length is never called valid.
+7. A run never replaces a reproducer with other bytes.
 
 ## Other rules that a user would notice
 
@@ -63,7 +60,12 @@
 - After an interruption, the case that was being shrunk is saved as far as it got, and is marked
   "partly shrunk". The program then ends by the signal that it received. It ends without finishing
   that work after 15 seconds, or at a second Ctrl-C.
-- A run leaves the other files in its folder alone.
+- Findings are saved as the run ends, so `kill -9` or a power cut loses them all, though the printed
+  seed finds them again.
+- A finding takes the first of the names `seed-1-case-1`, `seed-1-case-1-2`, `seed-1-case-1-3` and
+  so on whose .bin is absent or holds just the same bytes. A .bin that can't be read, such as a
+  folder, is passed over. The note goes beside it, in place of any note of that name. A run leaves
+  the other files in its folder alone.
 - `run` discards the parser's output, and parsers write no core files. What a parser leaves running
   is killed when it exits.
 - A parser that can't be started or killed, or that waits for the terminal, ends the run with exit

@@ -19,8 +19,9 @@ For each way in which the parser failed, that prints something like this:
       4 cases, first case 10 at address 6, shrunk from 189 bytes to 49
       findings/seed-1-case-10.bin
 
-A .txt file beside the reproducer has its seed, case number, mutations and address. To run the
-parser on a reproducer and see its output, or to get the descriptor that it was shrunk from:
+If another reproducer has that name, the new one is seed-1-case-10-2.bin, and so on. A .txt file
+beside the reproducer has its seed, case number, mutations and address. To run the parser on a
+reproducer and see its output, or to get the descriptor that it was shrunk from:
 
     out/busfuzz replay findings/seed-1-case-10.bin --parser /tmp/parser
     out/busfuzz generate 1 10 > /tmp/original.bin
@@ -90,6 +91,8 @@ and says so on standard error, and the address may then be reused.
 
 - No path through the program drops a claimed address without configuring or releasing it, short of
   a panic or a kill. Only the bus configures or releases one, or starts a process.
+- The fuzzer removes no file, and only the line that writes a .txt note can replace one. Which name
+  a finding takes is only tested, including with two runs at once.
 - The generator uses nothing but the seed and the case's number.
 
 **Checked at run time**

@@ -123,15 +123,48 @@ spec fn Finding.has_failed_on(self, bytes: [u8]) -> Bool {
   bytes == @failure.sightings[0].case.bytes or @shrinker.failed_on.has(bytes)
 }
 
-// Saves the reproducer, and beside it a note of where it came from. Returns the reproducer's path.
+// Saves the reproducer under the first name that no other has, and beside it a note of where it
+// came from. Returns the reproducer's path.
 pub fn Finding.save(self, folder: Path) -> Path {
-  // However far the shrinking got, the first file has bytes on which the parser failed in this way.
-  claim before io.save(_, bytes, _) {
-    io.save returned _ or (bytes == @reproducer() and @has_failed_on(bytes))
+  // However far the shrinking got, the file has bytes on which the parser failed in this way.
+  claim before save_unless_taken(_, bytes) { bytes == @reproducer() and @has_failed_on(bytes) }
+
+  // Another reproducer's note is left alone.
+  claim before Finding.save_note(_, _, _) { last save_unless_taken returned true }
+
+  var name = @name(), number = 1
+  while not save_unless_taken("{folder}/{name}.bin", @reproducer()) {
+    number += 1
+    name = "{@name()}-{number}"
   }
 
-  file: Path = "{folder}/{@name()}.bin"
-  io.save(file, @reproducer())
-  io.save("{folder}/{@name()}.txt", @note())
-  file
+  @save_note(folder, name)
+  "{folder}/{name}.bin"
+}
+
+fn Finding.save_note(self, folder: Path, name: Str) { io.save("{folder}/{name}.txt", @note()) }
+
+// Returns whether the file now has these bytes. It's left as it was if it has any others.
+fn save_unless_taken(file: Path, bytes: [u8]) -> Bool {
+  claim before io.save_new(path, saved, _) { identical(path, file) and saved == bytes }
+  claim if succeeds and result {
+    io.save_new returned _ or any io.read(_, _) returned earlier { earlier == bytes }
+  }
+
+  io.save_new(file, bytes) catch io.Error { reason: :exists, .. } {
+    // What can't be read may be another reproducer, and the next name costs nothing.
+    is_same = has_contents(file, bytes) catch _ { false }
+    if not is_same { return false }
+
+    // Whoever wrote it may not have made it last.
+    io.sync(file)
+  }
+
+  true
+}
+
+fn has_contents(file: Path, bytes: [u8]) -> Bool {
+  // Reading a pipe could wait forever, and a file of another size may be huge.
+  stat = io.stat(file) else return false
+  stat.kind is :file and stat.size == bytes.size and io.read(file) == bytes
 }

@@ -51,6 +51,15 @@ test "a finding that is cut off keeps its last crash, and not the cut that was b
   expect note.contains("partly shrunk from {generate(4, 1).bytes.size} bytes to {crashed.size}\n")
 }
 
+test "a reproducer that was already there outlasts a power loss too" {
+  finding = crash_on_case_1(4)
+  io.make_folders("out")
+  io.save("out/seed-4-case-1.bin", finding.reproducer(), durable: false)
+  file = finding.save("out")
+  Disk.restart(each(0..9))
+  expect file.display() == "out/seed-4-case-1.bin" and io.read(file) == finding.reproducer()
+}
+
 test "a failure that stops repeating is saved whole, even after a cut seemed to keep it" {
   var finding = crash_on_case_1(4)
   original = generate(4, 1).bytes

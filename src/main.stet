@@ -9,6 +9,7 @@ import ./campaign { Conclusion }
 import ./generator { CaseNumber }
 import ./pool { Address, Ledger }
 import ./verdict { Outcome }
+import ./findings
 
 // The bus's claims say when an address is given up, and no other code gives one up.
 claim never uses pool.Pool.release except [bus.Bus.settle, bus.Bus.shut_down]
@@ -20,7 +21,7 @@ claim before bus.Bus.attach(_, _, _, _) { bus.Bus.wait never failed }
 claim never uses exec.start except [bus.Bus.attach]
 
 // The fuzzer never replaces or removes a reproducer. Only a note may take another file's place.
-claim before io.save(path, _, _) { path.bytes.ends_with(".txt") }
+claim never uses io.save except [findings.Finding.save_note]
 
 claim never uses files except [
   files.read,

@@ -525,7 +525,7 @@ test "a parser that can't be run is trouble, and the addresses are still audited
 
 test "a finding that can't be saved is trouble, and the others are still saved" with scenarios {
   with_tool(() => {
-    write_file("findings/seed-1-case-11.bin/in-the-way", "")
+    write_file("findings/seed-1-case-11.txt/in-the-way", "")
     result = run_command("run --parser buggy --seed 1 --cases 40")
     expect result.exit_code == 2 and failures_in(result.stdout).size == 2
     expect saved_files(result.stdout).size == 1
