@@ -1,5 +1,6 @@
 #!/bin/sh
-# Checks with real processes that one which outlives its kill never shares its address.
+# Checks with real processes that one which outlives its kill never shares its address, and
+# that the audit doesn't pass while it's running.
 set -eu
 
 if ! command -v flock > /dev/null || ! command -v cc > /dev/null; then
@@ -50,23 +51,36 @@ fuzz() {
   flock -w 30 lock-1 true
 }
 
+# Checks that the audit's lines are the failures for just these addresses.
+expect_audit_fails_for() {
+  for address in "$@"; do
+    echo "AUDIT FAILED: address $address was released while its parser may still be running"
+  done > expected
+  grep -i "^audit" out | diff expected -
+}
+
 # A parser that hangs and can't be killed stops the run.
 fuzz 'echo $$ > pid; exec sleep 100' 60
 [ "$code" = 2 ]
 grep -q "couldn't be killed" err
+grep -qx "addresses: 1 claimed = 0 configured + 1 released" out
+expect_audit_fails_for 1
 
 # So does a process that a parser leaves behind, even if that parser answered in time.
 fuzz 'sleep 100 & echo $! > pid; until [ -e held ] || [ -e refused ]; do sleep 0.05; done' 60
 [ "$code" = 2 ]
 grep -q "process $(cat pid), .* couldn't be killed" err
+expect_audit_fails_for 1
 
 # One that's only slow to die is waited for, and the run goes on.
 fuzz 'echo $$ > pid; exec sleep 100' 5
 [ "$code" = 1 ]
 grep -q "^tried 2 cases" out
+grep -q "^audit passed" out
 
 # So is a parser that kills the process that watches it, and leaves another running.
 fuzz 'sleep 2 & echo $! > pid; until [ -e held ] || [ -e refused ]; do sleep 0.05; done
   kill -KILL $PPID' 0
 [ "$code" = 1 ]
 grep -q "^tried 2 cases" out
+grep -q "^audit passed" out
