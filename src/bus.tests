@@ -163,6 +163,71 @@ test "once any process has outlived its parser, no address is configured or give
   expect is_halted and Ledger.problems().is_empty()
 }
 
+fn still_running(addresses: [Address]) -> List<Text> {
+  addresses.map(address => "address {address} was released while its parser may still be running")
+}
+
+type Ending = interrupted | cannot_start | survivor_found
+type LastLook = finds_none | finds_one | breaks
+
+test "however the bus halts, the audit only passes if no process is seen to be left" (
+  jobs: FewJobs,
+  earlier_attaches: FewAttaches,
+  ending: Ending,
+  last_look: LastLook,
+) {
+  var held = Set<Address>(), started = 0, reason: Halt? = none
+  with_bus(setup(jobs, 4), (edit bus) => {
+    loop {
+      if started >= earlier_attaches and ending is :cannot_start {
+        Exec.spawn.answer_next(:not_runnable)
+      }
+
+      is_last = started >= earlier_attaches
+      while bus.vacancy() is some(address) {
+        started += 1
+        bus.attach(started, address, "descriptor".bytes)
+        held.add(address)
+      }
+
+      if is_last { break }
+      for ended in bus.wait() { held.swap_remove(ended.address) }
+    }
+
+    if ending is :survivor_found {
+      Exec.orphans.push(exec.Orphan { pid: 998, is_running: true })
+    }
+
+    limit = if ending is :interrupted { 1us } else { forever }
+    _ = tasks.limit_waits(limit, () => bus.wait()) catch halt {
+      Exec.orphans.clear()
+      match last_look {
+        :finds_none => {}
+        :finds_one => Exec.orphans.push(exec.Orphan { pid: 999, is_running: true })
+        :breaks => Exec.adopted.answer_next(:failed(:busy))
+      }
+
+      fail halt
+    }
+  }) catch halt {
+    reason = halt
+  }
+
+  expect reason is not none and (reason is some(:interrupted)) == (ending is :interrupted)
+  expect Ledger.claims == Ledger.configurations + Ledger.releases
+  expect Ledger.problems()
+    == still_running(if last_look is :finds_none { [] } else { held.keys().sorted() })
+}
+
+test "the audit names just the parsers that the standard library gave up on" {
+  if each(true, false) { Exec.adopt_orphans.answer_next(:failed(:unsupported)) }
+
+  // The newest parser is killed first, and that kill never arrives.
+  Exec.signal.answer_next(:done)
+  expect tasks.limit_waits(500ms, () => attach_many(4)) fails :interrupted
+  expect Ledger.releases == 4 and Ledger.problems() == still_running([4])
+}
+
 test "a child that the fuzzer began with isn't taken for a parser's" {
   Exec.orphans.push(exec.Orphan { pid: 999, is_running: true })
   expect attach_many(4).size == 4

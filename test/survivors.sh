@@ -84,3 +84,28 @@ fuzz 'sleep 2 & echo $! > pid; until [ -e held ] || [ -e refused ]; do sleep 0.0
 [ "$code" = 1 ]
 grep -q "^tried 2 cases" out
 grep -q "^audit passed" out
+
+# A signal ends a run that has a finding and three parsers, of which one can't be killed.
+cat > stubborn <<'END'
+#!/bin/sh
+if mkdir crashed 2> /dev/null; then exit 3; fi
+echo $$ > "pid-$1"
+exec sleep 100
+END
+chmod +x stubborn
+rm -f held
+"$PROGRAM" run --parser ./stubborn --seed 1 --cases 9 --jobs 3 --timeout 60s -o saved > out 2> err &
+fuzzer=$!
+for _ in $(seq 600); do [ -s pid-1 ] && [ -s pid-2 ] && [ -s pid-3 ] && break; sleep 0.05; done
+./hold "$(cat pid-2)" 60 &
+holder=$!
+for _ in $(seq 600); do [ ! -e held ] || break; sleep 0.05; done
+kill -TERM "$fuzzer"
+code=0
+wait "$fuzzer" || code=$?
+kill "$holder"
+wait "$holder" 2> /dev/null || true
+[ "$code" = 143 ]
+grep -qx "addresses: 4 claimed = 0 configured + 4 released" out
+expect_audit_fails_for 1 2 3
+ls saved/seed-1-case-?.bin > /dev/null
