@@ -6,11 +6,6 @@
   exit code 2 and asks for the parser to be moved, since the limits in package.stet don't let the
   fuzzer start a program that it could overwrite. `may run anything` there would allow it, but
   widening a limit is for the owner to approve.
-- **What becomes of the address of a parser that can't be killed?** Rules 2 and 4 can't both hold
-  for it, unless the run waits forever. After 10 seconds the run stops, and no other attach begins.
-  Since the spec asks for rule 2, the address is then released as the bus shuts down, and the audit
-  passes, though that parser may still be running. The alternative is to keep the address, and fail
-  the audit.
 - **What happens once configured devices hold the whole pool?** The spec marks an address
   configured and never frees it, so a pool of 8 would end a run after 8 good descriptors. Since the
   bus is hot-plug, the device that was configured longest ago is unplugged when no address is free.
@@ -30,11 +25,13 @@
 2. Every address that is handed out ends the run either configured or back in the pool, even if the
    run is interrupted.
 3. No address is ever held by two attaches.
-4. An address is released only after its parser process has exited.
+4. An address is released only after its parser process has exited, or else at shutdown, with an
+   audit that fails.
 5. A shrunk reproducer still makes the parser fail in the same way.
 6. A descriptor's declared length is checked against its actual byte count before it is labeled, so
    one with a wrong length is never called valid.
 7. A run never replaces a reproducer with other bytes.
+8. The audit never passes while a parser may still be running.
 
 ## Other rules that a user would notice
 
@@ -70,5 +67,11 @@
   is killed when it exits.
 - A parser that can't be started or killed, or that waits for the terminal, ends the run with exit
   code 2, and isn't a finding. So does a process that it started and that can't be killed.
-- While a parser's process is slow to die, no address is given up and no attach begins. Any process
-  that's orphaned below the fuzzer after the run has begun counts as a parser's.
+- While a parser's process is slow to die, no address is given up and no attach begins, and after 10
+  seconds the run stops. Any process that's orphaned below the fuzzer after the run has begun counts
+  as a parser's.
+- At shutdown, even after a signal, the fuzzer kills the parsers, looks once for a process that's
+  left, and releases the addresses. If there is one, or the look fails, the audit prints `AUDIT
+  FAILED: address 1 was released while its parser may still be running`. An orphan doesn't say whose
+  it is, so each address that was still held gets a line, in rising order. Findings are still saved.
+  If every process is gone by then, the audit passes.

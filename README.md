@@ -69,8 +69,9 @@ anything, and its items, which fill the rest. Records nest at most 8 deep, count
 - *Giving up an address.* While the bus runs, an address is only configured or released once its own
   parser is reported to have ended, and a look for processes that outlived a parser has found none.
   It's configured exactly if that parser exited with 0. No attach follows a halt. When the bus shuts
-  down, it tries to kill the parsers and then releases the remaining addresses, even if one of those
-  parsers is still running (see NOTES.md). That the look finds every such process is only tested.
+  down, it tries to kill the parsers and looks again. Unless that finds none, it reports each
+  remaining address to the audit before releasing it. That the look finds every such process is only
+  tested.
 - *Outcomes.* The way that a process ended is read as the table above says. Carrying that outcome to
   the right case or finding is only tested.
 - *Reproducers.* However far shrinking got, a saved reproducer is one on which the parser was
@@ -78,14 +79,16 @@ anything, and its items, which fill the rest. Records nest at most 8 deep, count
   such report. If that last run ends otherwise, the failure's next case is shrunk, and only when
   none is left is the first saved unshrunk. Which cases are kept for that, running the parser for
   those reports, the file's name and note, and how small it gets are only tested.
-- *The audit.* It only passes if it noted no mistake and its claims equal its configurations plus
-  its releases. A run only counts as passed or failed if the bus never halted, every finding's save
-  succeeded and the audit passed, and it then fails exactly if it saved a finding. That the audit
-  hears of each change, and the exit codes, are only tested.
+- *The audit.* It only passes if it noted no mistake and no parser that may still be running, and
+  its claims equal its configurations plus its releases. A run only counts as passed or failed if
+  the bus never halted, every finding's save succeeded and the audit passed, and it then fails
+  exactly if it saved a finding. That the audit hears of each change and keeps it, and the exit
+  codes, are only tested.
 
 Looking for processes that outlived a parser needs Linux with /proc. Elsewhere the fuzzer takes the
 standard library's word that a parser has ended. That soon gives up on a process that it can't kill,
-and says so on standard error, and the address may then be reused.
+and says so on standard error. If it reports that parser as stuck, the audit fails for its address.
+If it reports an ordinary kill, the address may be reused, and the audit passes.
 
 **Checked by the compiler**
 
@@ -105,8 +108,8 @@ and says so on standard error, and the address may then be reused.
   each bit of a seed and of a case's number.
 - A parser and all that it started have really exited before its address is released. This is tested
   in simulation and with real processes, including after a signal. One that's slow to die is waited
-  for, and one that can't be killed halts the bus. A parser that waits for the terminal is only
-  simulated.
+  for, and one that can't be killed halts the bus and fails the audit. A parser that waits for the
+  terminal, and a system without /proc, are only simulated.
 - Findings are saved after SIGINT, SIGTERM or SIGHUP, even if the parsers are slow to die, and those
   that were reported as saved outlast a power loss.
 - A reproducer that's called minimal has no byte, character, record or level of nesting to spare.

@@ -8,6 +8,7 @@ pub type Audit {
   pub readonly releases: Int = 0,
   held: Set<Address> = Set(),
   occupied: Set<Address> = Set(),  // These have a configured device.
+  in_doubt: List<Address> = [],    // The parsers at these may still be running.
   mistakes: List<Text> = [],
 }
   claim if @mistakes.is_empty() { @claims == @configurations + @releases + @held.size }
@@ -36,6 +37,12 @@ pub Audit is Ledger {
     end_attach(edit @held, edit @mistakes, address)
   }
 
+  fn abandoned(edit self, address: Address) {
+    claim @in_doubt.has(address)
+
+    @in_doubt.push(address)
+  }
+
   fn unplugged(edit self, address: Address) {
     if not @occupied.swap_remove(address) {
       @mistakes.push("address {address} was unplugged, but had no device")
@@ -54,9 +61,14 @@ pub fn Audit.devices(self) -> Size { @occupied.size }
 
 // Returns what went wrong, given that the run is over.
 pub fn Audit.problems(self) -> List<Text> {
-  claim result.is_empty() == (@mistakes.is_empty() and @held.is_empty())
+  claim result.is_empty() == (@mistakes.is_empty() and @held.is_empty() and @in_doubt.is_empty())
 
-  @mistakes + @held.map(address => "address {address} was neither configured nor released")
+  leaks = @held.map(address => "address {address} was neither configured nor released")
+  doubts = @in_doubt.sorted().map(address => {
+    "address {address} was released while its parser may still be running"
+  })
+
+  @mistakes + leaks + doubts
 }
 
 test "the audit notices a leak, a shared address and an address that nobody held" {

@@ -4,7 +4,7 @@ import children { Children }
 import cli
 import exec
 import tasks
-import ./pool { Address, Lease, Pool }
+import ./pool { Address, Lease, Ledger, Pool }
 import ./survivors { Watch }
 import ./verdict { Outcome }
 
@@ -41,6 +41,9 @@ pub type Bus {
   attaches: Map<Address, Attach>,
   // A parser only gets its descriptor in `wait`, so its time mustn't begin to run before then.
   untimed: List<Address> = [],
+  // The standard library killed the parsers at these addresses, but never saw them end. That only
+  // matters without a watch, which would see whether they have ended since.
+  stuck: Set<Address> = Set(),
 }
   // The pool holds an address exactly while an attach has its lease, and just one attach can.
   claim every address, attach in @attaches { attach.lease.address == address }
@@ -48,7 +51,7 @@ pub type Bus {
     @attaches.has(address) == (address <= @pool.last_address() and @pool.is_held(address))
   }
 
-// Runs `work` on a new bus. However that ends, no parser is left running and no address is held.
+// Runs `work` on a new bus. However that ends, each parser is sent a kill and no address is held.
 pub fn with_bus(setup: Setup, work: fn(edit Bus) fails Halt) {
   var bus = Bus {
     setup,
@@ -67,10 +70,43 @@ pub fn with_bus(setup: Setup, work: fn(edit Bus) fails Halt) {
 }
 
 fn Bus.shut_down(take self) {
-  claim before Pool.release(_, _) { Children.stop_all returned _ }
+  claim before Pool.release(_, _) { Bus.stop_parsers returned _ }
 
-  @parsers.stop_all()
-  for _, attach in take @attaches { @pool.release(take attach.lease) }
+  // An address is only released once a look has found no process left, or the audit has been told.
+  claim before Watch.may_have_survivors(_) { Bus.stop_parsers returned _ }
+  claim before Pool.release(_, lease) {
+    last Watch.may_have_survivors returned false or Ledger.abandoned(lease.address) called
+  }
+
+  @stop_parsers()
+
+  // An orphan doesn't say which parser it came from, so it puts every address in doubt.
+  is_in_doubt = @watch.may_have_survivors()
+  for _, attach in take @attaches {
+    address = attach.lease.address
+    if is_in_doubt or (@watch is :unsupported and @stuck.has(address)) { Ledger.abandoned(address) }
+    @pool.release(take attach.lease)
+  }
+}
+
+// Unlike `Children.stop_all`, this learns which parsers weren't seen to end.
+fn Bus.stop_parsers(edit self) {
+  claim last Children.is_empty returned true
+
+  for address, _ in @attaches { @parsers.stop(address) }
+  while not @parsers.is_empty() {
+    tasks.uncanceled(forever, () => @parsers.wait())
+    while @next_event() is not none {}
+  }
+}
+
+fn Bus.next_event(edit self) -> children.Event<Address>? {
+  event = @parsers.next()
+  if event is some(:exited(address, run)) and run.stop_result is some(:timed_out) {
+    @stuck.add(address)
+  }
+
+  event
 }
 
 pub fn Bus.is_idle(self) -> Bool { @attaches.size == 0 }
@@ -156,7 +192,7 @@ pub fn Bus.wait(edit self) -> List<Ended> {
   @watch.wait_for_survivors()
 
   var ended = List<Ended>()
-  while @parsers.next() is some(event) {
+  while @next_event() is some(event) {
     if event is :exited(address, run) { ended.push(@settle(address, outcome_of(run))) }
   }
 

@@ -110,7 +110,10 @@ test "whatever fails, every address ends configured or released" {
     _ = attach_many(12, jobs: 3) catch _ { [] }
   })
 
-  expect Ledger.problems().is_empty()
+  // If the last look for survivors broke, nothing says that the parsers are gone.
+  in_doubt = Ledger.abandoned.calls.map(call => call.args.address)
+  expect in_doubt.is_empty() or last Exec.adopted returned :failed(_)
+  expect Ledger.problems() == still_running(in_doubt.sorted())
   expect Ledger.claims == Ledger.configurations + Ledger.releases
 }
 
@@ -160,7 +163,9 @@ test "once any process has outlived its parser, no address is configured or give
   }
 
   expect (Ledger.claims, Ledger.configurations) == counts
-  expect is_halted and Ledger.problems().is_empty()
+  expect is_halted and Ledger.claims == Ledger.configurations + Ledger.releases
+  held = Ledger.released.calls.last_items(jobs).map(call => call.args.address)
+  expect Ledger.problems() == still_running(held.sorted())
 }
 
 fn still_running(addresses: [Address]) -> List<Text> {
@@ -219,13 +224,17 @@ test "however the bus halts, the audit only passes if no process is seen to be l
     == still_running(if last_look is :finds_none { [] } else { held.keys().sorted() })
 }
 
-test "the audit names just the parsers that the standard library gave up on" {
-  if each(true, false) { Exec.adopt_orphans.answer_next(:failed(:unsupported)) }
+test "without a watch, the audit names just the parser that the standard library gave up on" {
+  is_watched = each(false, true)
+  if not is_watched { Exec.adopt_orphans.answer_next(:failed(:unsupported)) }
 
-  // The newest parser is killed first, and that kill never arrives.
+  // The kill never arrives, whether the parser at address 4 is stopped at 5s or has hung at 10s.
   Exec.signal.answer_next(:done)
-  expect tasks.limit_waits(500ms, () => attach_many(4)) fails :interrupted
-  expect Ledger.releases == 4 and Ledger.problems() == still_running([4])
+  expect tasks.limit_waits(each(5s, 1h), () => attach_many(4)) fails _
+  expect Ledger.claims == Ledger.configurations + Ledger.releases
+
+  // The fake's process does end once it's given up on, which only a watch can see.
+  expect Ledger.problems() == still_running(if is_watched { [] } else { [4] })
 }
 
 test "a child that the fuzzer began with isn't taken for a parser's" {
@@ -258,5 +267,5 @@ test "an interruption doesn't wait for a process that outlived its parser" {
     _ = bus.wait()
   })) fails :interrupted
 
-  expect Clock.monotonic() - start < 6s and Ledger.problems().is_empty()
+  expect Clock.monotonic() - start < 6s and Ledger.problems() == still_running([1])
 }

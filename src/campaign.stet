@@ -75,7 +75,7 @@ fn report(found: [Finding], folder: Path) -> Bool {
   is_saved
 }
 
-// Returns whether every address is accounted for. Only a bug in the fuzzer can make that false.
+// Returns whether every address is accounted for, and no parser may still be running.
 fn print_audit(audit: Audit, addresses: Address) -> Bool {
   claim result == audit.problems().is_empty()
 

@@ -1,4 +1,4 @@
-// The real bus can't fail an audit, so these tests write the ledger themselves.
+// The real bus can't leak or share an address, so these tests write the ledger themselves.
 
 fn printed() -> List<Text> { Console.print.calls.map(call => call.args.t) }
 

@@ -18,6 +18,9 @@ pub port Ledger {
   configured(address: Address)
   released(address: Address)
   unplugged(address: Address)
+
+  // The address is about to be released, though its parser may still be running.
+  abandoned(address: Address)
 }
 
 // Returns a pool of the addresses from 1 to `last`.

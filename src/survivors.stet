@@ -43,6 +43,17 @@ pub fn Watch.wait_for_survivors(self) {
   }
 }
 
+// Looks once, without waiting. If the look fails, any process may have survived.
+pub fn Watch.may_have_survivors(self) -> Bool {
+  claim result
+    == (self is :watching(inherited)
+      and not (last Exec.adopted returned :ok(running) and running.all(pid => inherited.has(pid))))
+
+  :watching(inherited) = self else return false
+  running = orphans() catch _ { return true }
+  running.any(pid => not inherited.has(pid))
+}
+
 fn orphans() -> List<Int> {
   match Exec.adopted() {
     :ok(running) => running
