@@ -346,25 +346,26 @@ test "if no case of a failure repeats, the first is saved" with scenarios {
   })
 }
 
-// These twelve cases of seed 193 all have a wrong length, so crashes on them are one failure.
-const alike: [CaseNumber; 12] = [4, 7, 8, 11, 13, 15, 17, 19, 30, 35, 38, 40]
+// These cases of seed 395 all have a wrong length, so crashes on them are one failure. They are
+// short, so that shrinking each is quick.
+const alike: [CaseNumber; 12] = [7, 8, 20, 22, 23, 25, 28, 35, 36, 44, 85, 87]
 
 // Fuzzes a parser that crashes as planned on each of those cases, and checks what's reported.
 fn expect_first_repeating_case_is_saved(plan: [Crash?]) {
   var failing = List<(CaseNumber, Crash)>()
   for at, planned in plan {
     crash = planned else continue
-    plan_crash(193, alike[at], crash)
+    plan_crash(395, alike[at], crash)
     failing.push((alike[at], crash))
   }
 
-  output = run_command("run --parser flaky --seed 193 --cases 40").stdout
+  output = run_command("run --parser flaky --seed 395 --cases 87").stdout
   expect saved_files(output).size == min(failing.size, 1)
   (first, _) = failing.first() else return
   repeating = failing.first_items(10).first_where(((_, crash)) => crash is :real)
   number = if repeating is some((found, _)) { found } else { first }
 
-  file = "findings/seed-193-case-{number}.bin"
+  file = "findings/seed-395-case-{number}.bin"
   expect saved_files(output)[0] == file and noted(file, "case") == "{number}"
   address = noted(file, "address")
   which = if number == first { "first" } else { "such as" }
