@@ -54,6 +54,11 @@ fn Finding.sighting(self) -> read Sighting {
 // Shrinks all the findings at once. Each has one attach at a time, so its result doesn't depend on
 // timing, and shrinks each case at the address where it failed, in case that matters to the parser.
 pub fn shrink_all(edit findings: [Finding], edit bus: Bus) {
+  // A shrinker is only ever told how a parser has just ended.
+  claim before Shrinker.report(_, outcome) {
+    last Bus.wait returned attaches and attaches.any(ended => ended.outcome == outcome)
+  }
+
   while findings.any(finding => not finding.shrinker.is_done()) {
     for index, edit finding in findings {
       if finding.is_attached or finding.shrinker.is_done() { continue }

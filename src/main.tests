@@ -29,10 +29,40 @@ fn parser(name: Str) -> u8 {
       0
     }
     ("erratic", _) => crash_erratically(bytes)
+    ("drowsy", _) if bytes.size >= 20 => 3
+    ("drowsy", _) if bytes.size == 12 => end_by(:hanging)
+    ("two-faced", _) => end_by(planned_ending(if bytes.size >= 20 { "long" } else { "short" }))
     ("flaky", _) if is_planned_crash(bytes) => 3
     (_, :valid) => 0
     else => 65
   }
+}
+
+table Ending  | phrase: Str {
+  configuring | "configured"
+  exiting_3   | "crashed with exit code 3 on"
+  exiting_4   | "crashed with exit code 4 on"
+  aborting    | "crashed with signal 6 on"
+  faulting    | "crashed with signal 11 on"
+  hanging     | "hung on"
+}
+
+fn end_by(ending: Ending) -> u8 {
+  match ending {
+    :configuring => {}
+    :exiting_3 => return 3
+    :exiting_4 => return 4
+    :aborting => Signals.exit_with_signal(:abrt)
+    :faulting => Signals.exit_with_signal(:segv)
+    :hanging => _ = tasks.sleep(24h)
+  }
+
+  0
+}
+
+fn planned_ending(name: Str) -> Ending {
+  plan = io.read_text("plans/{name}") catch e { panic("{e}") }
+  Ending.from_name(plan) else panic("{plan} isn't an ending")
 }
 
 // Crashes in two ways, and takes longer on some descriptors so that its copies overtake each other.
@@ -260,6 +290,49 @@ test "each reproducer fails again in the same way" with scenarios {
     output = run_command("run --parser {name} --seed 2 --cases 60").stdout
     replays = saved_files(output).map(file => run_command("replay {file} --parser {name}").stdout)
     expect replays.size > 0 and failures_in(replays.join("")) == failures_in(output)
+  })
+}
+
+// Fuzzes a parser that ends in this way on case 1, and on its cuts down to 20 bytes. Checks the
+// finding, and returns the audit's lines.
+fn expect_shrunk_to_20_bytes(name: Str, ending: Ending) -> Text {
+  failure =
+    "FAILED: {ending.phrase} a descriptor with a record that runs past the end of its parent"
+  result = run_command("run --parser {name} --seed 1 --cases 1 --addresses 1")
+  expect result.exit_code == 1
+  expect run_command("replay findings/seed-1-case-1.bin --parser {name}").stdout == "{failure}\n"
+  result.stdout.strip_prefix("""
+    seed 1
+    tried 1 case, 0 of them valid
+    {failure}
+      1 case, first case 1 at address 1, shrunk from 30 bytes to 20
+      findings/seed-1-case-1.bin
+    1 finding
+
+    """)
+    else panic("{result.stdout}")
+}
+
+const all_57_released = """
+  addresses: 57 claimed = 0 configured + 57 released
+  audit passed: 0 configured and 1 in the pool
+
+  """
+
+test "a crash isn't shrunk into a hang" with scenarios {
+  with_tool(() => {
+    expect expect_shrunk_to_20_bytes("drowsy", :exiting_3) == all_57_released
+  })
+}
+
+test "no way of failing is shrunk into another" with scenarios {
+  with_tool(() => {
+    (long, short) = (each(Ending.all), each(Ending.all))
+    if long == short { return }
+    write_file("plans/long", long.name)
+    write_file("plans/short", short.name)
+    audit = expect_shrunk_to_20_bytes("two-faced", long)
+    if long != :configuring and short != :configuring { expect audit == all_57_released }
   })
 }
 
