@@ -66,6 +66,8 @@ anything, and its items, which fill the rest. Records nest at most 8 deep, count
   parser is only started for an address that no other attach holds. Claiming, configuring or
   releasing one address changes no other, and the pool only offers a configured address when none is
   free.
+- *Jobs.* The bus never has more attaches at once than its limit of jobs, in the search or while
+  shrinking. That the limit is the one from `--jobs` is only tested.
 - *Giving up an address.* While the bus runs, an address is only configured or released once its own
   parser is reported to have ended, and a look for processes that outlived a parser has found none.
   It's configured exactly if that parser exited with 0. No attach follows a halt. When the bus shuts

@@ -45,6 +45,9 @@ pub type Bus {
   // matters without a watch, which would see whether they have ended since.
   stuck: Set<Address> = Set(),
 }
+  // Whoever attaches, no more than `jobs` parsers run at once.
+  claim @attaches.is_empty() or @attaches.size <= @setup.jobs
+
   // The pool holds an address exactly while an attach has its lease, and just one attach can.
   claim every address, attach in @attaches { attach.lease.address == address }
   claim every address: Address {

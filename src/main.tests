@@ -32,6 +32,7 @@ fn parser(name: Str) -> u8 {
     ("drowsy", _) if bytes.size >= 20 => 3
     ("drowsy", _) if bytes.size == 12 => end_by(:hanging)
     ("two-faced", _) => end_by(planned_ending(if bytes.size >= 20 { "long" } else { "short" }))
+    ("counting", _) => count_copies()
     ("flaky", _) if is_planned_crash(bytes) => 3
     (_, :valid) => 0
     else => 65
@@ -63,6 +64,27 @@ fn end_by(ending: Ending) -> u8 {
 fn planned_ending(name: Str) -> Ending {
   plan = io.read_text("plans/{name}") catch e { panic("{e}") }
   Ending.from_name(plan) else panic("{plan} isn't an ending")
+}
+
+// Configures anything, slowly. It records under crowds/ how many copies were running as it began.
+fn count_copies() -> u8 {
+  marker: Path = "running/at-{Env.args()[0]}"
+  {
+    io.make_folders("running")
+    io.make_folders("crowds")
+    io.save(marker, "")
+    io.save("crowds/{io.list_names("running").count(name => name.starts_with("at-"))}", "")
+    _ = tasks.sleep(200ms)
+    io.remove(marker)
+  } catch e {
+    panic("{e}")
+  }
+
+  0
+}
+
+fn largest_crowd() -> Int? {
+  List.filled_by(9, size => size).last_where(size => read_file("crowds/{size}") is not none)
 }
 
 // Crashes in two ways, and takes longer on some descriptors so that its copies overtake each other.
@@ -344,6 +366,38 @@ test "the findings don't depend on how many parsers run at once" with scenarios 
     expect slow.size == 2
       and slow.map(file => file.replace("slow", "fast")) == fast.map(file => copy file)
     expect slow.map(file => read_file_bytes(file)) == fast.map(file => read_file_bytes(file))
+  })
+}
+
+test "with one job, findings at two addresses are shrunk one at a time" with scenarios {
+  with_tool(() => {
+    result = run_command("run --parser counting --seed 1 --cases 2 --addresses 2 --jobs 1")
+    expect largest_crowd() == 1
+    expect result.exit_code == 1 and result.stdout == """
+      seed 1
+      tried 2 cases, 0 of them valid
+      FAILED: configured a descriptor with a record that runs past the end of its parent
+        1 case, first case 1 at address 1, shrunk from 30 bytes to 9
+        findings/seed-1-case-1.bin
+      FAILED: configured a descriptor whose declared length isn't its byte count
+        1 case, first case 2 at address 2, shrunk from 6 bytes to 4
+        findings/seed-1-case-2.bin
+      2 findings
+      addresses: 9 claimed = 9 configured + 0 released
+      audit passed: 2 configured and 0 in the pool
+
+      """
+  })
+}
+
+test "a whole run has as many parsers at once as --jobs and the pool allow, and no more"
+    with scenarios {
+  with_tool(() => {
+    (jobs, addresses) = (each(1..=3), each(2, 8))
+    output = run_command(
+      "run --parser counting --seed 1 --cases 30 -j {jobs} --addresses {addresses}"
+    ).stdout
+    expect failures_in(output).size > 3 and largest_crowd() == min(jobs, addresses)
   })
 }
 
