@@ -2,22 +2,7 @@
 
 ## Open questions about the spec
 
-- **May the parser be inside the folder for findings?** `run --parser ./parser --out .` ends with
-  exit code 2 and asks for the parser to be moved, since the limits in package.stet don't let the
-  fuzzer start a program that it could overwrite. `may run anything` there would allow it, but
-  widening a limit is for the owner to approve.
-- **What happens once configured devices hold the whole pool?** The spec marks an address
-  configured and never frees it, so a pool of 8 would end a run after 8 good descriptors. Since the
-  bus is hot-plug, the device that was configured longest ago is unplugged when no address is free.
-- **What does it mean for a parser to leak an address?** The fuzzer owns the pool, so a parser can
-  only waste an address by configuring a device that sent garbage. That is a finding. So is
-  rejecting a valid descriptor, or a parser that rejects everything would pass.
-- **When do two runs "fail in the same way"?** When the parser ends alike (the same signal, the same
-  exit code, a hang or the same wrong answer) and the descriptors have the same label. Without the
-  label, one segmentation fault could shrink into another and hide it. The price is that one bug may
-  be reported under several labels.
-- **The spec gives no descriptor format, and no way for a parser to report.** Both are invented in
-  README.md.
+None.
 
 ## Rules that must always hold
 
@@ -27,7 +12,7 @@
 3. No address is ever held by two attaches.
 4. An address is released only after its parser process has exited, or else at shutdown, with an
    audit that fails.
-5. A shrunk reproducer still makes the parser fail in the same way.
+5. A saved reproducer that's called shrunk makes the parser fail in the way that's reported.
 6. A descriptor's declared length is checked against its actual byte count before it is labeled, so
    one with a wrong length is never called valid.
 7. A run never replaces a reproducer with other bytes.
@@ -36,7 +21,17 @@
 ## Other rules that a user would notice
 
 - The pool has the addresses from 1 to `--addresses`, which is at most 127. No more parsers run at
-  once than there are addresses, whatever `--jobs` says.
+  once than there are addresses, whatever `--jobs` says, and no more than `--jobs`, even while
+  shrinking.
+- When no address is free, the device that was configured longest ago is unplugged.
+- Wrong answers are findings: configuring an invalid descriptor, which is how a parser leaks an
+  address, and rejecting a valid one. README.md gives the format, and exit code 65 for a rejection.
+- Two runs fail "in the same way" when the parser ends alike (the same signal, the same exit code, a
+  hang or the same wrong answer) and the descriptors have the same label. So one bug may be reported
+  under several labels.
+- The parser can't be inside the folder for findings. `run --parser ./parser --out .` ends with exit
+  code 2 and asks for it to be moved, since the limits in package.stet don't let the fuzzer start a
+  program that it could overwrite. Those limits aren't to be widened.
 - About a quarter of the cases are valid. A case depends only on its seed and number, but the
   address that it gets depends on timing.
 - Of the cases that fail in the same way, only one is saved. The first ten by number are shrunk in
