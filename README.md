@@ -79,9 +79,9 @@ anything, and its items, which fill the rest. Records nest at most 8 deep, count
 - *Reproducers.* However far shrinking got, a saved reproducer is one on which the parser was
   reported to end in the same way, and has the same label. It's only called minimal after one more
   such report. If that last run ends otherwise, the failure's next case is shrunk, and only when
-  none is left is the first saved unshrunk. Each such report is the outcome of an attach that has
-  just ended. That it's the attach of that descriptor, which cases are kept, the file's name and
-  note, and how small it gets are only tested.
+  none is left is the first saved unshrunk. While shrinking, each report is the outcome of an attach
+  that has just ended. That it's the attach of that descriptor, which cases the search keeps, the
+  file's name and note, and how small it gets are only tested.
 - *The audit.* It only passes if it noted no mistake and no parser that may still be running, and
   its claims equal its configurations plus its releases. A run only counts as passed or failed if
   the bus never halted, every finding's save succeeded and the audit passed, and it then fails

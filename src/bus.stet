@@ -94,6 +94,8 @@ fn Bus.shut_down(take self) {
 
 // Unlike `Children.stop_all`, this learns which parsers weren't seen to end.
 fn Bus.stop_parsers(edit self) {
+  claim before Children<Address>.stop(_, address) { (old @attaches).has(address) }
+  claim Children.stop.calls.size == @attaches.size
   claim last Children.is_empty returned true
 
   for address, _ in @attaches { @parsers.stop(address) }

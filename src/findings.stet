@@ -33,11 +33,9 @@ fn shrinker_for(failure: Failure, position: Size) -> Shrinker {
 fn Finding.report(edit self, outcome: Outcome) {
   require not @shrinker.is_done()
 
-  // A case is only given up when its last run ends in another way, and none is skipped.
-  claim @flukes == old @flukes
-    or (@flukes == old @flukes + 1
-      and old @shrinker.stage is :confirming
-      and outcome != @failure.verdict.outcome)
+  // A case gives way to the very next one, exactly when its last run ends in another way.
+  spec is_fluke = (old @shrinker).stage is :confirming and outcome != (old @failure).verdict.outcome
+  claim @flukes == min(old @flukes + if is_fluke { 1 } else { 0 }, @failure.sightings.size - 1)
 
   @shrinker.report(outcome)
   if @shrinker.stage is :unrepeatable and @flukes + 1 < @failure.sightings.size {
@@ -52,7 +50,7 @@ fn Finding.sighting(self) -> read Sighting {
 }
 
 // Shrinks all the findings at once. Each has one attach at a time, so its result doesn't depend on
-// timing, and shrinks each case at the address where it failed, in case that matters to the parser.
+// timing. A case stays at the address where it failed, since that may matter to the parser.
 pub fn shrink_all(edit findings: [Finding], edit bus: Bus) {
   // A shrinker is only ever told how a parser has just ended.
   claim before Shrinker.report(_, outcome) {

@@ -6,10 +6,10 @@ import sockets
 import ./audit { Audit }
 import ./bus { Setup, with_bus }
 import ./campaign { Conclusion }
+import ./findings
 import ./generator { CaseNumber }
 import ./pool { Address, Ledger }
 import ./verdict { Outcome }
-import ./findings
 
 // The bus's claims say when an address is given up, and no other code gives one up.
 claim never uses pool.Pool.release except [bus.Bus.settle, bus.Bus.shut_down]
