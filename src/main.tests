@@ -678,6 +678,20 @@ test "a parser that can't be killed is trouble, and what was found is still save
   })
 }
 
+test "a run that can't look for survivors fails its audit" with scenarios {
+  with_tool(() => {
+    Exec.adopted.answer_next(:ok([]))
+    for _ in 0..2 { Exec.adopted.answer_next(:failed(:other)) }
+    result = run_command("run --parser correct --seed 1 --jobs 2")
+    expect result.exit_code == 2 and result.stdout.ends_with("""
+      addresses: 2 claimed = 0 configured + 2 released
+      AUDIT FAILED: address 1 was released while its parser may still be running
+      AUDIT FAILED: address 2 was released while its parser may still be running
+
+      """)
+  })
+}
+
 test "Ctrl-C saves what was found even if the parsers are slow to die" with scenarios {
   with_tool(() => {
     process = start_command("run --parser buggy --seed 1 --cases 200 --timeout 1m")
@@ -726,7 +740,12 @@ test "whatever fails, no address leaks, and what was reported as saved lasts" wi
       expect noted(file, "hex") == codec.hex(bytes)
     }
 
-    expect result.exit_code != 0 and not result.stdout.contains("AUDIT FAILED")
+    // If the last look for survivors broke, nothing says that the parsers are gone.
+    for line in result.stdout.lines().filter(line => line.contains("AUDIT FAILED")) {
+      expect line.ends_with("may still be running") and last Exec.adopted returned :failed(_)
+    }
+
+    expect result.exit_code != 0
     if result.exit_code == 1 {
       expect result.stdout.contains("audit passed")
       expect saved_files(result.stdout).size == failures_in(result.stdout).size
