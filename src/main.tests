@@ -741,9 +741,9 @@ test "whatever fails, no address leaks, and what was reported as saved lasts" wi
     }
 
     // If the last look for survivors broke, nothing says that the parsers are gone.
-    for line in result.stdout.lines().filter(line => line.contains("AUDIT FAILED")) {
-      expect line.ends_with("may still be running") and last Exec.adopted returned :failed(_)
-    }
+    problems = result.stdout.lines().filter(line => line.contains("AUDIT FAILED"))
+    expect problems.is_empty() or last Exec.adopted returned :failed(_)
+    expect problems.all(line => line.ends_with("may still be running"))
 
     expect result.exit_code != 0
     if result.exit_code == 1 {
