@@ -12,11 +12,18 @@ None.
 3. No address is ever held by two attaches.
 4. An address is released only after its parser process has exited, or else at shutdown, with an
    audit that fails.
-5. A saved reproducer that's called shrunk makes the parser fail in the way that's reported.
+5. A saved reproducer that's called shrunk makes the parser fail in the way that's reported, with
+   the same signature or likewise none. So one bug is never shrunk into another that reports
+   differently.
 6. A descriptor's declared length is checked against its actual byte count before it is labeled, so
    one with a wrong length is never called valid.
 7. A run never replaces a reproducer with other bytes.
 8. The audit never passes while a parser may still be running.
+9. A log is what the parser wrote on exactly the reproducer beside it, with nothing from any other
+   attach.
+10. Every failing case is counted in exactly one finding, whatever the order in which parsers end.
+11. However much a parser writes in a run, it's never blocked, it's still timed out, and the
+    fuzzer's memory doesn't grow with it.
 
 ## Other rules that a user would notice
 
@@ -27,8 +34,18 @@ None.
 - Wrong answers are findings: configuring an invalid descriptor, which is how a parser leaks an
   address, and rejecting a valid one. README.md gives the format, and exit code 65 for a rejection.
 - Two runs fail "in the same way" when the parser ends alike (the same signal, the same exit code, a
-  hang or the same wrong answer) and the descriptors have the same label. So one bug may be reported
-  under several labels.
+  hang or the same wrong answer) and both have the same signature, whatever their labels. If neither
+  has a signature, the descriptors need the same label, so such a bug may be reported under several.
+- Only a crash has a signature. It comes from the last 65,536 bytes of standard error, split at
+  newlines, where a partial line at either end counts. The first marker that any line contains picks
+  the first line that contains it. Then, in this order: all that follows the line's first
+  `stack-overflow` is dropped; spaces, tabs and carriage returns are trimmed from its ends; each
+  byte that isn't printable ASCII becomes `?`; and each word (a longest run of ASCII letters, digits
+  and underscores) that begins with a digit becomes `N`, unless it directly follows `:` or `+`.
+- An empty `--marker` is refused with exit code 2. A marker is matched byte for byte against the
+  line as the parser wrote it, so one with a newline never matches. It may begin with a dash.
+- A finding with a signature says how many of its cases are valid, even if that's 0, and its note
+  ends with the reproducer's label. Other findings have neither.
 - The parser can't be inside the folder for findings. `run --parser ./parser --out .` ends with exit
   code 2 and asks for it to be moved, since the limits in package.stet don't let the fuzzer start a
   program that it could overwrite. Those limits aren't to be widened.
@@ -36,7 +53,8 @@ None.
   address that it gets depends on timing.
 - Of the cases that fail in the same way, only one is saved. The first ten by number are shrunk in
   turn, until one repeats. The report says `such as case 4` if that isn't the first, and its count
-  covers them all. The file's name and note are the saved case's.
+  covers them all. The file's name and note are the saved case's. A case keeps its own label while
+  it's shrunk, though with a signature the next case may have another.
 - "Minimal" means that removing a byte, a character, a record or a level of nesting loses the
   failure. Bytes are never simplified, and a quite different descriptor might be smaller.
 - A case is shrunk at the address where it failed, which unplugs a device there even if another
@@ -56,10 +74,13 @@ None.
   seed finds them again.
 - A finding takes the first of the names `seed-1-case-1`, `seed-1-case-1-2`, `seed-1-case-1-3` and
   so on whose .bin is absent or holds just the same bytes. A .bin that can't be read, such as a
-  folder, is passed over. The note goes beside it, in place of any note of that name. A run leaves
-  the other files in its folder alone.
-- `run` discards the parser's output, and parsers write no core files. What a parser leaves running
-  is killed when it exits.
+  folder, is passed over. The note and the log go beside it, in place of any of that name. A run
+  leaves the other files in its folder alone.
+- Every finding has a log, even an empty one, and even if it didn't repeat or the run was
+  interrupted. It's from the latest attach of the saved reproducer that failed in the reported way,
+  or from the search if no case repeated.
+- `run` discards the parser's standard output, and parsers write no core files. What a parser leaves
+  running is killed when it exits.
 - A parser that can't be started or killed, or that waits for the terminal, ends the run with exit
   code 2, and isn't a finding. So does a process that it started and that can't be killed.
 - While a parser's process is slow to die, no address is given up and no attach begins, and after 10
