@@ -61,7 +61,7 @@ None.
   address is free. `replay` uses address 1 unless it's given `--address`.
 - A parser gets at least `--timeout`. If it has ended by the time a busy fuzzer looks, it counts by
   how it ended, so a very short timeout isn't exact.
-- Each running parser takes a few open files, so `-j 127` needs a limit above 256.
+- Each running parser takes up to four open files, so `-j 127` needs a limit above 520.
 - Shrinking attaches count in the audit, so it shows more claims than there were cases.
 - Shrinking has no time limit, and each attempt that hangs costs a whole `--timeout`.
 - A case repeats if its reproducer fails in the same way when it's run once more at the end. If none
@@ -81,6 +81,8 @@ None.
   or from the search if no case repeated.
 - `run` discards the parser's standard output, and parsers write no core files. What a parser leaves
   running is killed when it exits.
+- `replay` passes the parser's standard error on as it reads it. So that isn't a terminal, it may
+  show a little later than standard output, and `replay` and the parser wait for a slow reader.
 - A parser that can't be started or killed, or that waits for the terminal, ends the run with exit
   code 2, and isn't a finding. So does a process that it started and that can't be killed.
 - While a parser's process is slow to die, no address is given up and no attach begins, and after 10

@@ -4,9 +4,13 @@ import children { Children }
 import cli
 import exec
 import tasks
+import unix { Stderr }
 import ./pool { Address, Lease, Ledger, Pool }
 import ./survivors { Watch }
 import ./verdict { Outcome }
+
+// How much is kept from the end of a parser's standard error.
+const max_log_bytes = 65_536
 
 pub data Setup {
   parser: cli.Setting,
@@ -16,8 +20,8 @@ pub data Setup {
   shows_output: Bool = false,
 }
 
-// `tag` is the number that the caller gave the attach.
-pub data Ended { tag: Int, address: Address, outcome: Outcome }
+// `tag` is the number that the caller gave the attach, and `log` is the end of its standard error.
+pub data Ended { tag: Int, address: Address, outcome: Outcome, log: List<u8> }
 
 // Why the bus can't go on. None of these says anything about a descriptor.
 pub type Halt = interrupted | cannot_run(reason: LogLine)
@@ -31,7 +35,10 @@ pub Halt is Shown {
   }
 }
 
-type Attach { tag: Int, lease: Lease }
+type Attach { tag: Int, lease: Lease, log: List<u8> = [] }
+
+// A parser has been reported to have ended, but its attach still holds the address.
+data Exit { address: Address, run: exec.RunResult }
 
 pub type Bus {
   setup: Setup,
@@ -39,8 +46,9 @@ pub type Bus {
   parsers: Children<Address>,
   watch: Watch,
   attaches: Map<Address, Attach>,
-  // A parser only gets its descriptor in `wait`, so its time mustn't begin to run before then.
+  // A parser only gets its descriptor in `listen`, so its time mustn't begin to run before then.
   untimed: List<Address> = [],
+  exits: List<Exit> = [],
   // The standard library killed the parsers at these addresses, but never saw them end. That only
   // matters without a watch, which would see whether they have ended since.
   stuck: Set<Address> = Set(),
@@ -107,11 +115,22 @@ fn Bus.stop_parsers(edit self) {
 
 fn Bus.next_event(edit self) -> children.Event<Address>? {
   event = @parsers.next()
+  if event is some(:error(address, bytes)) { @hear(address, bytes) }
   if event is some(:exited(address, run)) and run.stop_result is some(:timed_out) {
     @stuck.add(address)
   }
 
   event
+}
+
+// Takes a piece of what the parser at this address has written to standard error.
+fn Bus.hear(edit self, address: Address, bytes: [u8]) {
+  // A verdict doesn't depend on whether the output could be shown.
+  if @setup.shows_output { _ = Stderr.write(bytes) }
+
+  edit attach = @attaches.get(address) else panic("each parser has an attach")
+  attach.log.extend(bytes)
+  if attach.log.size > max_log_bytes { attach.log.remove_range(0, attach.log.size - max_log_bytes) }
 }
 
 pub fn Bus.is_idle(self) -> Bool { @attaches.size == 0 }
@@ -130,7 +149,7 @@ pub fn Bus.attach(edit self, tag: Int, address: Address, descriptor: [u8]) {
   require @has_room_at(address)
 
   // A parser is only started at an address that no other attach holds.
-  claim before Bus.start_parser(_, at) { at == address and not (old @attaches).has(at) }
+  claim before start_parser(_, at) { at == address and not (old @attaches).has(at) }
 
   // That parser is sent the whole descriptor, and nothing else.
   claim before Children<Address>.send(_, to, bytes) { to == address and bytes == descriptor }
@@ -141,7 +160,10 @@ pub fn Bus.attach(edit self, tag: Int, address: Address, descriptor: [u8]) {
     panic("an address has two leases")
   }
 
-  if not @parsers.add(address, @start_parser(address)) { panic("an address has two parsers") }
+  // Starts take most of a run's time. A parser that waited for them on a full pipe could seem hung.
+  setup = copy @setup
+  (_, started) = tasks.race(() => @listen_until_canceled(), () => start_parser(setup, address))
+  if not @parsers.add(address, started) { panic("an address has two parsers") }
 
   // A parser that didn't start has no input, and `wait` reports that.
   if @parsers.send(address, descriptor) is :full { panic("a new parser has nothing queued") }
@@ -149,19 +171,19 @@ pub fn Bus.attach(edit self, tag: Int, address: Address, descriptor: [u8]) {
   @untimed.push(address)
 }
 
-fn Bus.start_parser(self, address: Address) -> exec.StartResult {
+fn start_parser(setup: Setup, address: Address) -> exec.StartResult {
   options = exec.Start {
     input: :pipe,
     input_permit: exec.any_input(),
-    output: if @setup.shows_output { :inherit } else { :discard },
-    error: if @setup.shows_output { :inherit } else { :discard },
+    output: if setup.shows_output { :inherit } else { :discard },
+    error: :pipe,
     // A parser only counts as ended once all that it started is gone too.
     group: :tree(0s),
     // A run may crash the parser thousands of times.
     limits: [exec.ResourceLimit { resource: :core, soft: 0, hard: 0 }],
   }
 
-  exec.start("{@setup.parser.setting()} {address}", options)
+  exec.start("{setup.parser.setting()} {address}", options)
 }
 
 // Waits for parsers to end, and configures or releases their addresses.
@@ -191,17 +213,27 @@ pub fn Bus.wait(edit self) -> List<Ended> {
     }
   }
 
-  while @untimed.pop() is some(address) { @parsers.set_time_limit(address, @setup.timeout) }
-  @parsers.wait()
+  while @exits.is_empty() and not tasks.is_canceled() { @listen() }
   if tasks.is_canceled() { fail Halt.interrupted }
+
   @watch.wait_for_survivors()
 
   var ended = List<Ended>()
-  while @next_event() is some(event) {
-    if event is :exited(address, run) { ended.push(@settle(address, outcome_of(run))) }
-  }
-
+  for exit in replace(edit @exits, []) { ended.push(@settle(exit.address, outcome_of(exit.run))) }
   ended
+}
+
+// Waits for the parsers to write or to end, and adds those that have ended to `exits`.
+fn Bus.listen(edit self) {
+  while @untimed.pop() is some(address) { @parsers.set_time_limit(address, @setup.timeout) }
+  @parsers.wait()
+  while @next_event() is some(event) {
+    if event is :exited(address, run) { @exits.push(Exit { address, run }) }
+  }
+}
+
+fn Bus.listen_until_canceled(edit self) {
+  while not tasks.is_canceled() { @listen() }
 }
 
 fn Bus.settle(edit self, address: Address, outcome: Outcome) -> Ended {
@@ -216,9 +248,10 @@ fn Bus.settle(edit self, address: Address, outcome: Outcome) -> Ended {
     @attaches.has(other) == (other != address and (old @attaches).has(other))
   }
 
-  Attach { tag, lease } = @attaches.swap_remove(address) else panic("each parser has an attach")
+  Attach { tag, lease, log } =
+    @attaches.swap_remove(address) else panic("each parser has an attach")
   if outcome is :configured { @pool.configure(take lease) } else { @pool.release(take lease) }
-  Ended { tag, address, outcome }
+  Ended { tag, address, outcome, log }
 }
 
 // A parser is gone if it ended by itself, or if it was killed for hanging and wasn't given up on.
@@ -253,6 +286,6 @@ fn outcome_of(run: exec.RunResult) -> Outcome {
     :not_runnable => fail Halt.cannot_run("it isn't a program")
     :needs_terminal => fail Halt.cannot_run("it tried to use the terminal")
     :failed(cause) => fail Halt.cannot_run("{cause}")
-    :too_large => panic("a parser's output isn't read")
+    :too_large => panic("a parser's output has no limit")
   }
 }

@@ -269,3 +269,41 @@ test "an interruption doesn't wait for a process that outlived its parser" {
 
   expect Clock.monotonic() - start < 6s and Ledger.problems() == still_running([1])
 }
+
+fn saying(lines: [Text], code: Int) -> Script {
+  steps = lines.flat_map(line => [exec.ScriptStep.stderr(line), :stdout("ignored"), :sleep(1s)])
+  Script { steps, code }
+}
+
+test "each attach has its own parser's standard error, however it ends and the others interleave" {
+  Exec.register_once("parser", saying(["one", " and more"], 0), ["1"])
+  Exec.register_once("parser", saying(["two\n", "2", "2"], 3), ["2"])
+  Exec.register_once("parser", Script { steps: [:stderr("three"), :sleep(1h)] }, ["3"])
+
+  // The later attaches reuse those addresses, and say nothing.
+  ended = attach_many(12, addresses: 3).sorted_by(each => each.tag)
+  expect ended.map(each => each.log.utf8_lossy())
+    == ["one and more", "two\n22", "three"] + List<Text>.filled(9, "")
+}
+
+test "the last 65,536 bytes of standard error are kept, in whatever pieces they come" {
+  sizes =
+    each<List<Int>>([65_535], [65_536], [65_537], [65_536, 1], [9, 200_000, 65_535], [40_000; 3])
+  pieces = List.filled_by(sizes.size, at => copy "{at}abcdefghij".repeat(20_000)[..sizes[at]])
+  Exec.register_once("parser", saying(pieces, 3))
+  expect attach_many(1)[0].log == pieces.join("").bytes.last_items(65_536)
+}
+
+test "a parser that keeps writing is still timed out" {
+  Exec.register_once("parser", saying(List.filled(60, "more\n"), 0))
+  start = Clock.monotonic()
+  expect attach_many(1)[0].outcome == :hung and Clock.monotonic() - start < 11s
+}
+
+test "a parser is read while others are being started" {
+  Exec.register_once("parser", saying(["early"], 3))
+  with_bus(setup(4, 4), (edit bus) => {
+    for address in 1..=4 { bus.attach(address, address, "descriptor".bytes) }
+    expect bus.attaches[1].log == "early".bytes
+  })
+}

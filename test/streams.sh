@@ -28,3 +28,26 @@ seed=18446744073709551615
 "$PROGRAM" generate $seed 2 | cmp - received
 [ "$(cat core-limit)" = 0 ]
 if grep "parser's" out err; then exit 1; fi
+
+# Replay shows all of standard error, and not just the end that's kept.
+cat > chatty <<'END'
+#!/bin/sh
+seq 200000 >&2
+exit 65
+END
+chmod +x chatty
+"$PROGRAM" replay long --parser ./chatty --timeout 60s > out 2> err
+cmp long err
+
+# A parser that writes a gigabyte isn't blocked, and one that never stops is timed out.
+cat > flood <<'END'
+#!/bin/sh
+yes | $LIMIT >&2
+exit 65
+END
+chmod +x flood
+LIMIT="head -c 1000000000" "$PROGRAM" run --parser ./flood --seed 1 --cases 1 --timeout 60s > out
+code=0
+LIMIT=cat "$PROGRAM" replay long --parser ./flood > out 2> /dev/null || code=$?
+[ "$code" = 1 ]
+grep -q "^FAILED: hung" out
