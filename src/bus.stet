@@ -216,7 +216,8 @@ pub fn Bus.wait(edit self) -> List<Ended> {
   while @exits.is_empty() and not tasks.is_canceled() { @listen() }
   if tasks.is_canceled() { fail Halt.interrupted }
 
-  @watch.wait_for_survivors()
+  watch = copy @watch
+  watch.wait_for_survivors(() => @listen_until_canceled())
 
   var ended = List<Ended>()
   for exit in replace(edit @exits, []) { ended.push(@settle(exit.address, outcome_of(exit.run))) }

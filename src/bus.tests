@@ -307,3 +307,24 @@ test "a parser is read while others are being started" {
     expect bus.attaches[1].log == "early".bytes
   })
 }
+
+test "parsers are read, but keep their addresses, while a process is slow to die" {
+  Exec.register_once("parser", Script { code: 3 }, ["1"])
+  Exec.register_once("parser", saying(["a", "b"], 4), ["2"])
+  with_bus(setup(2, 2), (edit bus) => {
+    for address in 1..=2 { bus.attach(address, address, "descriptor".bytes) }
+    Exec.orphans.push(exec.Orphan { pid: 999, is_running: true })
+    (ended, released_early) = tasks.all(
+      () => bus.wait(),
+      () => {
+        _ = tasks.sleep(5s)
+        Exec.orphans.clear()
+        Ledger.released.calls.size
+      },
+    )
+
+    expect released_early == 0
+    expect ended.map(each => (each.outcome, each.log.utf8_lossy()))
+      == [(:exited(3), ""), (:exited(4), "ab")]
+  })
+}

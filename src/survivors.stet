@@ -27,7 +27,8 @@ pub fn Watch.begin() -> Watch {
 }
 
 // Waits until no process of a parser that has ended is still running, or else halts the bus.
-pub fn Watch.wait_for_survivors(self) {
+// Between looks it calls `meanwhile`, which should return once it's canceled.
+pub fn Watch.wait_for_survivors(self, meanwhile: fn()) {
   claim if succeeds and self is :watching(inherited) {
     last Exec.adopted returned :ok(running) and running.all(pid => inherited.has(pid))
   }
@@ -39,7 +40,8 @@ pub fn Watch.wait_for_survivors(self) {
       fail Halt.cannot_run("process {survivor}, of a copy that has ended, couldn't be killed")
     }
 
-    if tasks.sleep(poll_interval) is not :woke { fail Halt.interrupted }
+    tasks.limit_waits(poll_interval, meanwhile)
+    if tasks.is_canceled() { fail Halt.interrupted }
   }
 }
 

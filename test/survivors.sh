@@ -85,6 +85,25 @@ fuzz 'sleep 2 & echo $! > pid; until [ -e held ] || [ -e refused ]; do sleep 0.0
 grep -q "^tried 2 cases" out
 grep -q "^audit passed" out
 
+# Another parser isn't blocked on its standard error meanwhile, so it doesn't seem to hang.
+cat > talker <<'END'
+#!/bin/sh
+if [ "$1" = 1 ] && mkdir orphaned 2> /dev/null; then
+  sleep 5 &
+  kill -KILL $PPID
+elif [ "$1" = 2 ] && mkdir talked 2> /dev/null; then
+  sleep 1
+  head -c 1000000 /dev/zero >&2
+fi
+exit 65
+END
+chmod +x talker
+code=0
+"$PROGRAM" run --parser ./talker --seed 1 --cases 2 --timeout 4s -o talks > out 2> err || code=$?
+[ "$code" = 1 ]
+grep -qx "1 finding" out
+grep -q "^FAILED: crashed with signal 9" out
+
 # A signal ends a run that has a finding and three parsers, of which one can't be killed.
 cat > stubborn <<'END'
 #!/bin/sh
