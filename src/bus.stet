@@ -7,7 +7,7 @@ import tasks
 import unix { Stderr }
 import ./pool { Address, Lease, Ledger, Pool }
 import ./survivors { Watch }
-import ./verdict { Outcome }
+import ./verdict { Outcome, Response }
 
 // How much is kept from the end of a parser's standard error.
 const max_log_bytes = 65_536
@@ -20,8 +20,8 @@ pub data Setup {
   shows_output: Bool = false,
 }
 
-// `tag` is the number that the caller gave the attach, and `log` is the end of its standard error.
-pub data Ended { tag: Int, address: Address, outcome: Outcome, log: List<u8> }
+// `tag` is the number that the caller gave the attach.
+pub data Ended { tag: Int, address: Address, response: Response }
 
 // Why the bus can't go on. None of these says anything about a descriptor.
 pub type Halt = interrupted | cannot_run(reason: LogLine)
@@ -244,7 +244,8 @@ fn Bus.settle(edit self, address: Address, outcome: Outcome) -> Ended {
 
   // The attach that ends is the one at this address, and every other keeps its own.
   claim result.tag == (old @attaches)[address].tag
-  claim result.address == address and result.outcome == outcome
+  claim result.address == address and result.response.outcome == outcome
+  claim result.response.log == (old @attaches)[address].log
   claim every other: Address {
     @attaches.has(other) == (other != address and (old @attaches).has(other))
   }
@@ -252,7 +253,7 @@ fn Bus.settle(edit self, address: Address, outcome: Outcome) -> Ended {
   Attach { tag, lease, log } =
     @attaches.swap_remove(address) else panic("each parser has an attach")
   if outcome is :configured { @pool.configure(take lease) } else { @pool.release(take lease) }
-  Ended { tag, address, outcome, log }
+  Ended { tag, address, response: Response { outcome, log } }
 }
 
 // A parser is gone if it ended by itself, or if it was killed for hanging and wasn't given up on.

@@ -47,7 +47,7 @@ fn attach_many(count: Int, jobs: Size = 4, addresses: Address = 4) -> List<Ended
 
 test "parsers run at once, and only one that configures its device keeps the address" {
   start = Clock.monotonic()
-  expect attach_many(4).map(each => (each.tag, each.outcome))
+  expect attach_many(4).map(each => (each.tag, each.response.outcome))
     == [(3, :exited(1)), (2, :rejected), (1, :configured), (4, :hung)]
   expect Clock.monotonic() - start < 11s
   expect Exec.stdin_of(1) == "descriptor 2"
@@ -101,7 +101,7 @@ test "a parser's time doesn't run while the fuzzer is too busy to send its descr
   with_bus(setup(1, 1), (edit bus) => {
     bus.attach(1, 1, "descriptor".bytes)
     _ = tasks.sleep(1m)
-    expect bus.wait().map(ended => ended.outcome) == [:configured]
+    expect bus.wait().map(ended => ended.response.outcome) == [:configured]
   })
 }
 
@@ -282,7 +282,7 @@ test "each attach has its own parser's standard error, however it ends and the o
 
   // The later attaches reuse those addresses, and say nothing.
   ended = attach_many(12, addresses: 3).sorted_by(each => each.tag)
-  expect ended.map(each => each.log.utf8_lossy())
+  expect ended.map(each => each.response.log.utf8_lossy())
     == ["one and more", "two\n22", "three"] + List<Text>.filled(9, "")
 }
 
@@ -291,13 +291,13 @@ test "the last 65,536 bytes of standard error are kept, in whatever pieces they 
     each<List<Int>>([65_535], [65_536], [65_537], [65_536, 1], [9, 200_000, 65_535], [40_000; 3])
   pieces = List.filled_by(sizes.size, at => copy "{at}abcdefghij".repeat(20_000)[..sizes[at]])
   Exec.register_once("parser", saying(pieces, 3))
-  expect attach_many(1)[0].log == pieces.join("").bytes.last_items(65_536)
+  expect attach_many(1)[0].response.log == pieces.join("").bytes.last_items(65_536)
 }
 
 test "a parser that keeps writing is still timed out" {
   Exec.register_once("parser", saying(List.filled(60, "more\n"), 0))
   start = Clock.monotonic()
-  expect attach_many(1)[0].outcome == :hung and Clock.monotonic() - start < 11s
+  expect attach_many(1)[0].response.outcome == :hung and Clock.monotonic() - start < 11s
 }
 
 test "a parser is read while others are being started" {
@@ -324,7 +324,7 @@ test "parsers are read, but keep their addresses, while a process is slow to die
     )
 
     expect released_early == 0
-    expect ended.map(each => (each.outcome, each.log.utf8_lossy()))
+    expect ended.map(each => (each.response.outcome, each.response.log.utf8_lossy()))
       == [(:exited(3), ""), (:exited(4), "ab")]
   })
 }

@@ -4,7 +4,7 @@ import io
 import ./bus { Bus }
 import ./search { Failure, Sighting }
 import ./shrinker { Shrinker }
-import ./verdict { Outcome }
+import ./verdict { Response }
 
 // The shrinker works on one of the failure's sightings. The `flukes` before it didn't repeat.
 pub type Finding {
@@ -16,7 +16,9 @@ pub type Finding {
   // What's being shrunk is the failure that the finding reports.
   claim @shrinker.verdict == @failure.verdict
   claim @flukes < @failure.sightings.size
-    and @shrinker.failed_on.has(@failure.sightings[@flukes].case.bytes)
+    and @shrinker.failed_on.has(
+      (@failure.sightings[@flukes].case.bytes, @failure.sightings[@flukes].response.log)
+    )
 
   // A failure is never said not to repeat while it has another case to try.
   claim if @shrinker.stage is :unrepeatable { @flukes == @failure.sightings.size - 1 }
@@ -26,18 +28,20 @@ pub fn Finding.new(failure: Failure) -> Finding {
 }
 
 fn shrinker_for(failure: Failure, position: Size) -> Shrinker {
-  Shrinker.new(failure.sightings[position].case.bytes, failure.verdict.outcome)
+  Sighting { case, response, .. } = failure.sightings[position]
+  Shrinker.new(case.bytes, response)
 }
 
-// Takes the parser's outcome on the shrinker's candidate.
-fn Finding.report(edit self, outcome: Outcome) {
+// Takes the parser's response to the shrinker's candidate.
+fn Finding.report(edit self, response: Response) {
   require not @shrinker.is_done()
 
   // A case gives way to the very next one, exactly when its last run ends in another way.
-  spec is_fluke = (old @shrinker).stage is :confirming and outcome != (old @failure).verdict.outcome
+  spec is_fluke =
+    (old @shrinker).stage is :confirming and response.outcome != (old @failure).verdict.outcome
   claim @flukes == min(old @flukes + if is_fluke { 1 } else { 0 }, @failure.sightings.size - 1)
 
-  @shrinker.report(outcome)
+  @shrinker.report(response)
   if @shrinker.stage is :unrepeatable and @flukes + 1 < @failure.sightings.size {
     @flukes += 1
     @shrinker = shrinker_for(@failure, @flukes)
@@ -53,8 +57,8 @@ fn Finding.sighting(self) -> read Sighting {
 // timing. A case stays at the address where it failed, since that may matter to the parser.
 pub fn shrink_all(edit findings: [Finding], edit bus: Bus) {
   // A shrinker is only ever told how a parser has just ended.
-  claim before Shrinker.report(_, outcome) {
-    last Bus.wait returned attaches and attaches.any(ended => ended.outcome == outcome)
+  claim before Shrinker.report(_, response) {
+    last Bus.wait returned attaches and attaches.any(ended => ended.response == response)
   }
 
   while findings.any(finding => not finding.shrinker.is_done()) {
@@ -68,7 +72,7 @@ pub fn shrink_all(edit findings: [Finding], edit bus: Bus) {
 
     for ended in bus.wait() {
       edit finding = findings[ended.tag]
-      finding.report(ended.outcome)
+      finding.report(ended.response)
       finding.is_attached = false
     }
   }
@@ -80,6 +84,11 @@ fn Finding.reproducer(self) -> [u8] {
   claim if @shrinker.stage is not :unrepeatable { result == @shrinker.smallest }
 
   if @shrinker.stage is :unrepeatable { @sighting().case.bytes } else { @shrinker.smallest }
+}
+
+// Returns what the parser wrote as it failed on the reproducer.
+fn Finding.log(self) -> [u8] {
+  if @shrinker.stage is :unrepeatable { @sighting().response.log } else { @shrinker.log }
 }
 
 fn Finding.shrinking(self) -> Text {
@@ -99,7 +108,7 @@ fn Finding.name(self) -> Text {
 
 pub fn Finding.summary(self) -> Text {
   Failure { verdict, sightings, count } = @failure
-  Sighting { case, address } = @sighting()
+  Sighting { case, address, .. } = @sighting()
   cases = count.with_noun("case", "cases")
   which = if case.number == sightings[0].case.number { "first" } else { "such as" }
   "FAILED: {verdict.describe()}\n"
@@ -107,7 +116,7 @@ pub fn Finding.summary(self) -> Text {
 }
 
 fn Finding.note(self) -> Text {
-  Sighting { case, address } = @sighting()
+  Sighting { case, address, .. } = @sighting()
   mutations = case.mutations.map(mutation => mutation.name).join(", ")
   """
     failure: {@failure.verdict.describe()}
@@ -121,19 +130,24 @@ fn Finding.note(self) -> Text {
     """
 }
 
-// Whether the search or the shrinker was told that the parser failed in this way on those bytes.
-spec fn Finding.has_failed_on(self, bytes: [u8]) -> Bool {
-  bytes == @failure.sightings[0].case.bytes or @shrinker.failed_on.has(bytes)
+// Whether the search or the shrinker was told that the parser failed in this way on those bytes, in
+// an attach with that log.
+spec fn Finding.has_failed_on(self, bytes: [u8], log: [u8]) -> Bool {
+  first = @failure.sightings[0]
+  (bytes == first.case.bytes and log == first.response.log)
+    or @shrinker.failed_on.any(run => run.0 == bytes and run.1 == log)
 }
 
-// Saves the reproducer under the first name that no other has, and beside it a note of where it
-// came from. Returns the reproducer's path.
+// Saves the reproducer under the first name that no other has, and beside it its log and a note of
+// where it came from. Returns the reproducer's path.
 pub fn Finding.save(self, folder: Path) -> Path {
   // However far the shrinking got, the file has bytes on which the parser failed in this way.
-  claim before save_unless_taken(_, bytes) { bytes == @reproducer() and @has_failed_on(bytes) }
+  claim before save_unless_taken(_, bytes) {
+    bytes == @reproducer() and @has_failed_on(bytes, @log())
+  }
 
-  // Another reproducer's note is left alone.
-  claim before Finding.save_note(_, _, _) { last save_unless_taken returned true }
+  // Another reproducer's note and log are left alone.
+  claim before Finding.save_note_and_log(_, _, _) { last save_unless_taken returned true }
 
   var name = @name(), number = 1
   while not save_unless_taken("{folder}/{name}.bin", @reproducer()) {
@@ -141,11 +155,19 @@ pub fn Finding.save(self, folder: Path) -> Path {
     name = "{@name()}-{number}"
   }
 
-  @save_note(folder, name)
+  @save_note_and_log(folder, name)
   "{folder}/{name}.bin"
 }
 
-fn Finding.save_note(self, folder: Path, name: Str) { io.save("{folder}/{name}.txt", @note()) }
+fn Finding.save_note_and_log(self, folder: Path, name: Str) {
+  // Each is tried even if the other can't be saved, since it may have an earlier run's to replace.
+  io.save("{folder}/{name}.log", @log()) catch e {
+    io.save("{folder}/{name}.txt", @note())
+    fail e
+  }
+
+  io.save("{folder}/{name}.txt", @note())
+}
 
 // Returns whether the file now has these bytes. It's left as it was if it has any others.
 fn save_unless_taken(file: Path, bytes: [u8]) -> Bool {

@@ -4,12 +4,16 @@ import ./verdict { Outcome, judge }
 
 with Fs, Disk, FileInfo, FileControl = FakeDisk.new()
 
-const crash = Outcome.killed(11)
+fn saying(log: Str, outcome: Outcome) -> Response { Response { outcome, log: log.bytes } }
+
+const crash = saying("a crash", :killed(11))
+const rejection = saying("a rejection", :rejected)
 
 fn crash_on_case_1(seed: u64) -> Finding {
   case = generate(seed, 1)
-  sightings: List<Sighting> = [Sighting { case, address: 3 }]
-  Finding.new(Failure { verdict: judge(case.bytes, crash), sightings, count: 1 })
+  response = saying("the search", crash.outcome)
+  sightings: List<Sighting> = [Sighting { case, address: 3, response }]
+  Finding.new(Failure { verdict: judge(case.bytes, crash.outcome), sightings, count: 1 })
 }
 
 // Saves the finding, and returns the reproducer and the note that are then on the disk.
@@ -19,29 +23,31 @@ fn saved(finding: Finding) -> (List<u8>, Text) {
   (bytes, io.read_text("out/seed-{finding.sighting().case.seed}-case-1.txt"))
 }
 
-test "wherever shrinking stops, the parser has failed on what's saved" (
+test "wherever shrinking stops, the parser has failed on what's saved, and wrote that log" (
   seed: u64,
   crashes: List<Bool>,
 ) {
   var finding = crash_on_case_1(seed)
   original = generate(seed, 1).bytes
-  var last_crash = copy original, is_unrepeatable = false
-  for has_crashed in crashes {
+  var last_crash = copy original, last_log = "the search", is_unrepeatable = false
+  for at, has_crashed in crashes {
     if finding.shrinker.is_done() { break }
     tried = copy finding.shrinker.candidate
     is_unrepeatable = tried == last_crash and not has_crashed
-    if has_crashed { last_crash = tried }
-    finding.report(if has_crashed { crash } else { :rejected })
+    if has_crashed { (last_crash, last_log) = (tried, "attach {at}") }
+    finding.report(saying("attach {at}", if has_crashed { crash.outcome } else { :rejected }))
   }
 
   (bytes, note) = saved(finding)
   expect bytes == if is_unrepeatable { original } else { last_crash }
   expect note.ends_with("hex: {codec.hex(bytes)}\n")
+  expect io.read_text("out/seed-{seed}-case-1.log")
+    == if is_unrepeatable { "the search" } else { last_log }
 }
 
 test "a finding that is cut off keeps its last crash, and not the cut that was being tried" {
   var finding = crash_on_case_1(4)
-  finding.report(:rejected)
+  finding.report(rejection)
   crashed = copy finding.shrinker.candidate
   finding.report(crash)
   expect finding.shrinker.candidate != crashed
@@ -64,7 +70,7 @@ test "a failure that stops repeating is saved whole, even after a cut seemed to 
   var finding = crash_on_case_1(4)
   original = generate(4, 1).bytes
   finding.report(crash)
-  while not finding.shrinker.is_done() { finding.report(:rejected) }
+  while not finding.shrinker.is_done() { finding.report(rejection) }
   expect finding.shrinker.smallest.size < original.size
 
   expect saved(finding)

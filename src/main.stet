@@ -20,8 +20,8 @@ claim never uses bus.Bus.settle except [bus.Bus.wait]
 claim before bus.Bus.attach(_, _, _, _) { bus.Bus.wait never failed }
 claim never uses exec.start except [bus.Bus.attach]
 
-// The fuzzer never replaces or removes a reproducer. Only a note may take another file's place.
-claim never uses io.save except [findings.Finding.save_note]
+// The fuzzer never replaces or removes a reproducer. Only a note or a log may take a file's place.
+claim never uses io.save except [findings.Finding.save_note_and_log]
 
 claim never uses files except [
   files.read,
@@ -80,7 +80,7 @@ fn replay(file: Path, options: Replay) -> Conclusion {
   with Ledger = Audit.new() {
     with_bus(setup, (edit bus) => {
       bus.attach(0, address, bytes)
-      while not bus.is_idle() { outcome = bus.wait().first()?.outcome }
+      while not bus.is_idle() { outcome = bus.wait().first()?.response.outcome }
     })
   }
 

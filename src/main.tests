@@ -3,7 +3,7 @@ import codec
 import exec
 import sha256
 import tasks
-import unix
+import unix { Stderr }
 import server/scenarios {
   CommandResult, check_concurrent, power_loss, read_file, read_file_bytes, run_command,
   start_command, write_file,
@@ -15,6 +15,7 @@ import ./samples
 fn parser(name: Str) -> u8 {
   bytes = io.read_stdin() catch _ { return 74 }  // A simulation fails the parser's reads too.
   label = descriptor.label(bytes)
+  if name is "erratic" | "flaky" | "fussy" | "gullible" | "two-faced" { say(remark(bytes)) }
   match (name, label) {
     ("lenient", :wrong_length) => 0
     ("strict", _) => 65
@@ -37,6 +38,18 @@ fn parser(name: Str) -> u8 {
     (_, :valid) => 0
     else => 65
   }
+}
+
+fn say(text: Str) {
+  while Stderr.write(text.bytes) is not :done {}  // A simulation fails the parser's writes too.
+}
+
+// What some of those parsers write first. No two descriptors share one.
+fn remark(bytes: [u8]) -> Text { "read {digest(bytes)}\r\n" }
+
+fn expect_log_is_of(file: Str) {
+  bytes = read_file_bytes(file) else panic("{file} wasn't saved")
+  expect read_file(file.replace(".bin", ".log")) == remark(bytes)
 }
 
 table Ending  | phrase: Str {
@@ -303,6 +316,7 @@ test "a finding is saved as a minimal descriptor, with its seed" with scenarios 
       hex: {codec.hex(bytes)}
 
       """
+    expect read_file("out/a/seed-1-case-11.log") == ""
   })
 }
 
@@ -354,6 +368,7 @@ test "no way of failing is shrunk into another" with scenarios {
     write_file("plans/long", long.name)
     write_file("plans/short", short.name)
     audit = expect_shrunk_to_20_bytes("two-faced", long)
+    expect_log_is_of("findings/seed-1-case-1.bin")
     if long != :configuring and short != :configuring { expect audit == all_57_released }
   })
 }
@@ -494,6 +509,7 @@ fn expect_first_repeating_case_is_saved(plan: [Crash?]) {
 
   file = "findings/seed-395-case-{number}.bin"
   expect saved_files(output)[0] == file and noted(file, "case") == "{number}"
+  expect_log_is_of(file)
   address = noted(file, "address")
   which = if number == first { "first" } else { "such as" }
   count = failing.size.with_noun("case", "cases")
@@ -537,6 +553,7 @@ test "an interruption saves the case that was being shrunk" with scenarios {
     expect process.stdout().contains("2 cases, {which} case {number} at address 1, partly shrunk")
     expect read_file_bytes("findings/seed-1-case-{number}.bin")
       == generator.generate(1, number).bytes
+    expect_log_is_of("findings/seed-1-case-{number}.bin")
   })
 }
 
@@ -580,6 +597,7 @@ test "whatever the folder holds, a finding takes the first name that costs no re
     for at, kind in earlier {
       file = "{names[at]}.bin"
       write_file("{names[at]}.txt", "an earlier note")
+      write_file("{names[at]}.log", "an earlier log")
       match kind {
         :absent => {}
         :same => write_file(file, bytes)
@@ -594,8 +612,11 @@ test "whatever the folder holds, a finding takes the first name that costs no re
     var expected = files_of.map(((bin, note)) => (read_file_bytes(bin), read_file(note)))
     chosen = earlier.find_where(kind => kind is :absent | :same) else 4
     expected[chosen] = (bytes, read_file("fresh/seed-1-case-1.txt"))
+    var logs = names.map(name => read_file("{name}.log"))
+    logs[chosen] = remark(bytes)
 
     result = run_command(run)
+    expect names.map(name => read_file("{name}.log")) == logs
     expect result.exit_code == 1 and saved_files(result.stdout) == [files_of[chosen].0[..]]
     expect files_of.map(((bin, note)) => (read_file_bytes(bin), read_file(note))) == expected
   })
@@ -658,6 +679,18 @@ test "a finding that can't be saved is trouble, and the others are still saved" 
     expect result.exit_code == 2 and failures_in(result.stdout).size == 2
     expect saved_files(result.stdout).size == 1
     expect read_file_bytes("findings/seed-1-case-21.bin") is not none
+  })
+}
+
+test "if a finding's note or log can't be saved, that's trouble, and the other still is"
+    with scenarios {
+  with_tool(() => {
+    (blocked, other) = each(("txt", "log"), ("log", "txt"))
+    write_file("findings/seed-1-case-1.{blocked}/in-the-way", "")
+    write_file("findings/seed-1-case-1.{other}", "an earlier run's")
+    result = run_command("run --parser gullible --seed 1 --cases 1")
+    expect result.exit_code == 2 and saved_files(result.stdout).is_empty()
+    expect read_file("findings/seed-1-case-1.{other}") is some(text) and text != "an earlier run's"
   })
 }
 
@@ -727,6 +760,7 @@ test "whenever a run is stopped, the parser has crashed as noted on each reprodu
       expect noted(file, "failure")
         == "crashed with exit code {code} on {descriptor.label(bytes).phrase}"
       expect read_file("crashes/{crash_name(code, noted(file, "address"), bytes)}") is not none
+      expect_log_is_of(file)
     }
   })
 }
@@ -738,6 +772,10 @@ test "whatever fails, no address leaks, and what was reported as saved lasts" wi
     for file in saved_files(result.stdout) {
       bytes = read_file_bytes(file) else panic("{file} is gone")
       expect noted(file, "hex") == codec.hex(bytes)
+
+      // Any other failure is the simulation's, which may end a parser before it has said anything.
+      log = read_file(file.replace(".bin", ".log")) else panic("{file} has no log")
+      expect log == remark(bytes) or (log == "" and not noted(file, "failure").contains("code 70"))
     }
 
     // If the last look for survivors broke, nothing says that the parsers are gone.

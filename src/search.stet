@@ -2,17 +2,19 @@
 import ./bus { Bus }
 import ./generator { Case, generate }
 import ./pool { Address }
-import ./verdict { Outcome, Verdict }
+import ./verdict { Response, Verdict }
 
 // A failure's first case may be a fluke, so this many are kept to be shrunk.
 const max_sightings = 10
 
-// `case` failed at `address`.
-pub data Sighting { case: Case, address: Address }
+// `case` failed at `address`, with this response.
+pub data Sighting { case: Case, address: Address, response: Response }
+
+fn Sighting.verdict(self) -> Verdict { Verdict { outcome: @response.outcome, label: @case.label } }
 
 // `count` cases got this verdict, and `sightings` has the first of them, by number.
 pub data Failure { verdict: Verdict, sightings: List<Sighting>, count: Int }
-  where not sightings.is_empty() and sightings.all(each => each.case.label == verdict.label)
+  where not sightings.is_empty() and sightings.all(each => each.verdict() == verdict)
 
 pub type Search {
   pub readonly seed: u64,
@@ -38,18 +40,18 @@ pub fn Search.run(edit self, edit bus: Bus, last: Int) {
     }
 
     for ended in bus.wait() {
-      @record(generate(@seed, ended.tag), ended.address, ended.outcome)
+      case = generate(@seed, ended.tag)
+      @record(Sighting { case, address: ended.address, response: ended.response })
     }
   }
 }
 
-fn Search.record(edit self, case: Case, address: Address, outcome: Outcome) {
+fn Search.record(edit self, take sighting: Sighting) {
   @tried += 1
-  if case.label is :valid { @valid += 1 }
-  verdict = Verdict { outcome, label: case.label }
+  if sighting.case.label is :valid { @valid += 1 }
+  verdict = sighting.verdict()
   if not verdict.is_failure() { return }
 
-  sighting = Sighting { case, address }
   if edit @by_verdict.get(verdict) is some(failure) {
     failure.add(sighting)
   } else {
@@ -58,7 +60,7 @@ fn Search.record(edit self, case: Case, address: Address, outcome: Outcome) {
 }
 
 fn Failure.add(edit self, take sighting: Sighting) {
-  require sighting.case.label == @verdict.label
+  require sighting.verdict() == @verdict
 
   // Parsers end in any order. Going by the case's number keeps that from changing the findings.
   at = @sightings.count(earlier => earlier.case.number < sighting.case.number)
@@ -80,7 +82,10 @@ test "each failure keeps its ten lowest cases, in whatever order the parsers end
     cases.append(List.filled_by(60, at => generate(1, 1 + at * 37 % 60)))
   }
 
-  for case in cases { search.record(case, 1 + case.number % 127, :hung) }
+  response = Response { outcome: :hung, log: [] }
+  for case in cases {
+    search.record(Sighting { case, address: 1 + case.number % 127, response })
+  }
 
   expect search.failures().sum(failure => failure.count) == cases.size
   expect search.failures().map(failure => failure.sightings[0].case.number).is_sorted()

@@ -1,8 +1,8 @@
 // Shrinks one failing descriptor. It runs nothing itself: its owner runs the parser on `candidate`
-// and reports the outcome, until the shrinker is done.
+// and reports the response, until the shrinker is done.
 import ./cuts { Cuts }
 import ./descriptor { label }
-import ./verdict { Outcome, Verdict, judge }
+import ./verdict { Response, Verdict, judge }
 
 // Once no cut helps, the smallest descriptor is run again. If it then fails in the same way it is
 // `minimal`. Otherwise the failure is `unrepeatable`, and may have been the machine's doing.
@@ -11,13 +11,15 @@ pub type Stage = shrinking | confirming | minimal | unrepeatable
 pub type Shrinker {
   pub readonly verdict: Verdict,
   pub readonly smallest: List<u8>,
+  // What the parser wrote when it last failed on `smallest`.
+  pub readonly log: List<u8>,
   pub readonly candidate: List<u8>,
   pub readonly stage: Stage,
-  // Each descriptor on which the parser was reported to fail with this verdict.
-  pub readonly failed_on: ProofOnly<List<List<u8>>>,
+  // Each descriptor on which the parser was reported to fail with this verdict, and that run's log.
+  pub readonly failed_on: ProofOnly<List<(List<u8>, List<u8>)>>,
   proposer: Proposer,
 }
-  claim @failed_on.has(@smallest)
+  claim @failed_on.has((@smallest, @log))
   claim label(@smallest) == @verdict.label and label(@candidate) == @verdict.label
   claim if @stage is :shrinking {
     @candidate.size < @smallest.size
@@ -25,51 +27,63 @@ pub type Shrinker {
     @candidate == @smallest
   }
 
-// Starts from a descriptor on which the parser has ended with `outcome`.
-pub fn Shrinker.new(bytes: [u8], outcome: Outcome) -> Shrinker {
-  claim result.smallest == bytes and result.verdict == judge(bytes, outcome)
-  claim result.failed_on.size == 1 and result.failed_on[0] == bytes
+// Starts from a descriptor on which the parser has failed with this response.
+pub fn Shrinker.new(bytes: [u8], response: Response) -> Shrinker {
+  claim result.smallest == bytes and result.verdict == judge(bytes, response.outcome)
+  claim result.failed_on.size == 1 and result.failed_on[0].0 == bytes
+  claim result.log == response.log and result.failed_on[0].1 == response.log
   claim not result.is_done()
 
   var proposer = Proposer { cuts: Cuts.of(bytes) }
   (stage, candidate) = proposer.next_step(bytes)
   Shrinker {
-    verdict: judge(bytes, outcome),
+    verdict: judge(bytes, response.outcome),
     smallest: bytes,
+    log: response.log,
     candidate,
     stage,
-    failed_on: proof_only([copy bytes]),
+    failed_on: proof_only([(copy bytes, response.log)]),
     proposer,
   }
 }
 
 pub fn Shrinker.is_done(self) -> Bool { @stage is :minimal | :unrepeatable }
 
-// Takes the parser's outcome on `candidate`.
-pub fn Shrinker.report(edit self, outcome: Outcome) {
+// Takes the parser's response to `candidate`.
+pub fn Shrinker.report(edit self, response: Response) {
   require not @is_done()
 
   // A descriptor takes the place of the smallest exactly when it fails in the same way.
   claim @verdict == old @verdict
   claim @smallest
-    == if judge(old @candidate, outcome) == @verdict { old @candidate } else { old @smallest }
+    == if judge(old @candidate, response.outcome) == @verdict {
+      old @candidate
+    } else {
+      old @smallest
+    }
 
   // A reproducer is only called minimal when the parser has just failed in that way on it.
-  claim if @stage is :minimal { @smallest == old @candidate and outcome == @verdict.outcome }
+  claim if @stage is :minimal {
+    @smallest == old @candidate and response.outcome == @verdict.outcome
+  }
 
   // That last run alone decides whether the failure repeats.
   claim @is_done() == (old @stage is :confirming)
-  claim if @stage is :unrepeatable { outcome != @verdict.outcome }
+  claim if @stage is :unrepeatable { response.outcome != @verdict.outcome }
 
   claim @failed_on
-    == if judge(old @candidate, outcome) == @verdict {
-      old @failed_on + [old @candidate]
+    == if judge(old @candidate, response.outcome) == @verdict {
+      old @failed_on + [(old @candidate, response.log)]
     } else {
       old @failed_on
     }
 
-  is_same = outcome == @verdict.outcome
-  if is_same { @failed_on = proof_only(@failed_on + [@candidate]) }
+  is_same = response.outcome == @verdict.outcome
+  if is_same {
+    @failed_on = proof_only(@failed_on + [(@candidate, response.log)])
+    @log = response.log
+  }
+
   if @stage is :confirming {
     @stage = if is_same { :minimal } else { :unrepeatable }
     return

@@ -2,10 +2,13 @@ import random
 import ./draft { Draft }
 import ./generator { generate }
 import ./samples { device, endpoint, function, keyboard, nested, record, string }
+import ./verdict { Outcome }
+
+fn silent(outcome: Outcome) -> Response { Response { outcome, log: [] } }
 
 fn shrink(bytes: [u8], parser: fn([u8]) -> Outcome) -> Shrinker {
-  var shrinker = Shrinker.new(bytes, parser(bytes))
-  while not shrinker.is_done() { shrinker.report(parser(shrinker.candidate)) }
+  var shrinker = Shrinker.new(bytes, silent(parser(bytes)))
+  while not shrinker.is_done() { shrinker.report(silent(parser(shrinker.candidate))) }
   shrinker
 }
 
@@ -48,8 +51,8 @@ test "one crash doesn't shrink into another" {
 }
 
 test "a failure that doesn't come again isn't called minimal" {
-  var shrinker = Shrinker.new(keyboard(), :hung)
-  while not shrinker.is_done() { shrinker.report(:configured) }
+  var shrinker = Shrinker.new(keyboard(), silent(:hung))
+  while not shrinker.is_done() { shrinker.report(silent(:configured)) }
   expect shrinker.stage == :unrepeatable and shrinker.smallest == keyboard()
 }
 
@@ -163,10 +166,10 @@ test "a descriptor isn't called minimal until every cut that keeps its label has
   bytes[0] += each(0, 100)
   cuts = Cuts.of(bytes)
   proposals = List.filled_by(cuts.count(), index => cuts.apply(index))
-  var shrinker = Shrinker.new(bytes, :hung), tried = Set<List<u8>>()
+  var shrinker = Shrinker.new(bytes, silent(:hung)), tried = Set<List<u8>>()
   while shrinker.stage is :shrinking {
     tried.add(shrinker.candidate)
-    shrinker.report(:rejected)
+    shrinker.report(silent(:rejected))
   }
 
   expect tried == Set.of(proposals.filter(smaller => label(smaller) == label(bytes)))

@@ -11,6 +11,9 @@ pub fn Outcome.of_exit_code(code: Int) -> Outcome {
   if code == 0 { :configured } else if code == rejection_code { :rejected } else { :exited(code) }
 }
 
+// What came of one attach. `log` is the end of what the parser wrote to standard error.
+pub data Response { outcome: Outcome, log: List<u8> }
+
 // Two runs fail in the same way if their verdicts are equal.
 pub data Verdict { outcome: Outcome, label: Label }
 
