@@ -253,7 +253,7 @@ fn Bus.settle(edit self, address: Address, outcome: Outcome) -> Ended {
   Attach { tag, lease, log } =
     @attaches.swap_remove(address) else panic("each parser has an attach")
   if outcome is :configured { @pool.configure(take lease) } else { @pool.release(take lease) }
-  Ended { tag, address, response: Response { outcome, log } }
+  Ended { tag, address, response: Response.new(outcome, log) }
 }
 
 // A parser is gone if it ended by itself, or if it was killed for hanging and wasn't given up on.

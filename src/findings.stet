@@ -4,7 +4,7 @@ import io
 import ./bus { Bus }
 import ./search { Failure, Sighting }
 import ./shrinker { Shrinker }
-import ./verdict { Response }
+import ./verdict { Response, judge }
 
 // The shrinker works on one of the failure's sightings. The `flukes` before it didn't repeat.
 pub type Finding {
@@ -37,8 +37,8 @@ fn Finding.report(edit self, response: Response) {
   require not @shrinker.is_done()
 
   // A case gives way to the very next one, exactly when its last run ends in another way.
-  spec is_fluke =
-    (old @shrinker).stage is :confirming and response.outcome != (old @failure).verdict.outcome
+  spec is_fluke = (old @shrinker).stage is :confirming
+    and judge((old @shrinker).candidate, response) != (old @failure).verdict
   claim @flukes == min(old @flukes + if is_fluke { 1 } else { 0 }, @failure.sightings.size - 1)
 
   @shrinker.report(response)
@@ -107,9 +107,10 @@ fn Finding.name(self) -> Text {
 }
 
 pub fn Finding.summary(self) -> Text {
-  Failure { verdict, sightings, count } = @failure
+  Failure { verdict, sightings, count, valid } = @failure
   Sighting { case, address, .. } = @sighting()
-  cases = count.with_noun("case", "cases")
+  var cases = count.with_noun("case", "cases")
+  if verdict.clue is :signature(_) { cases.add(" ({valid.with_commas()} valid)") }
   which = if case.number == sightings[0].case.number { "first" } else { "such as" }
   "FAILED: {verdict.describe()}\n"
     + "  {cases}, {which} case {case.number} at address {address}, {@shrinking()}"
@@ -118,7 +119,7 @@ pub fn Finding.summary(self) -> Text {
 fn Finding.note(self) -> Text {
   Sighting { case, address, .. } = @sighting()
   mutations = case.mutations.map(mutation => mutation.name).join(", ")
-  """
+  var note = """
     failure: {@failure.verdict.describe()}
     seed: {case.seed}
     case: {case.number}
@@ -128,6 +129,10 @@ fn Finding.note(self) -> Text {
     hex: {codec.hex(@reproducer())}
 
     """
+
+  // The first line doesn't give the label if it has a signature.
+  if @failure.verdict.clue is :signature(_) { note.add("label: {case.label.phrase}\n") }
+  note
 }
 
 // Whether the search or the shrinker was told that the parser failed in this way on those bytes, in

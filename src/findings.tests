@@ -4,7 +4,7 @@ import ./verdict { Outcome, judge }
 
 with Fs, Disk, FileInfo, FileControl = FakeDisk.new()
 
-fn saying(log: Str, outcome: Outcome) -> Response { Response { outcome, log: log.bytes } }
+fn saying(log: Str, outcome: Outcome) -> Response { Response.new(outcome, copy log.bytes) }
 
 const crash = saying("a crash", :killed(11))
 const rejection = saying("a rejection", :rejected)
@@ -13,7 +13,8 @@ fn crash_on_case_1(seed: u64) -> Finding {
   case = generate(seed, 1)
   response = saying("the search", crash.outcome)
   sightings: List<Sighting> = [Sighting { case, address: 3, response }]
-  Finding.new(Failure { verdict: judge(case.bytes, crash.outcome), sightings, count: 1 })
+  valid = if case.label is :valid { 1 } else { 0 }
+  Finding.new(Failure { verdict: judge(case.bytes, response), sightings, count: 1, valid })
 }
 
 // Saves the finding, and returns the reproducer and the note that are then on the disk.

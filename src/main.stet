@@ -9,7 +9,7 @@ import ./campaign { Conclusion }
 import ./findings
 import ./generator { CaseNumber }
 import ./pool { Address, Ledger }
-import ./verdict { Outcome }
+import ./verdict { Response }
 
 // The bus's claims say when an address is given up, and no other code gives one up.
 claim never uses pool.Pool.release except [bus.Bus.settle, bus.Bus.shut_down]
@@ -76,15 +76,15 @@ fn replay(file: Path, options: Replay) -> Conclusion {
   Replay { parser, address, timeout } = options
   bytes = io.read(file)
   setup = Setup { parser, jobs: 1, addresses: address, timeout, shows_output: true }
-  var outcome: Outcome? = none
+  var response: Response? = none
   with Ledger = Audit.new() {
     with_bus(setup, (edit bus) => {
       bus.attach(0, address, bytes)
-      while not bus.is_idle() { outcome = bus.wait().first()?.response.outcome }
+      while not bus.is_idle() { response = bus.wait().first()?.response }
     })
   }
 
-  result = verdict.judge(bytes, outcome else panic("the attach has ended"))
+  result = verdict.judge(bytes, response else panic("the attach has ended"))
   Console.print("{if result.is_failure() { "FAILED" } else { "passed" }}: {result.describe()}")
   if result.is_failure() { :failed } else { :passed }
 }

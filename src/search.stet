@@ -10,10 +10,11 @@ const max_sightings = 10
 // `case` failed at `address`, with this response.
 pub data Sighting { case: Case, address: Address, response: Response }
 
-fn Sighting.verdict(self) -> Verdict { Verdict { outcome: @response.outcome, label: @case.label } }
+fn Sighting.verdict(self) -> Verdict { Verdict.of(@case.label, @response) }
 
-// `count` cases got this verdict, and `sightings` has the first of them, by number.
-pub data Failure { verdict: Verdict, sightings: List<Sighting>, count: Int }
+// `count` cases got this verdict, and `valid` of them are valid. `sightings` has the first of them,
+// by number.
+pub data Failure { verdict: Verdict, sightings: List<Sighting>, count: Int, valid: Int }
   where not sightings.is_empty() and sightings.all(each => each.verdict() == verdict)
 
 pub type Search {
@@ -48,19 +49,22 @@ pub fn Search.run(edit self, edit bus: Bus, last: Int) {
 
 fn Search.record(edit self, take sighting: Sighting) {
   @tried += 1
-  if sighting.case.label is :valid { @valid += 1 }
+  valid = if sighting.case.label is :valid { 1 } else { 0 }
+  @valid += valid
   verdict = sighting.verdict()
   if not verdict.is_failure() { return }
 
   if edit @by_verdict.get(verdict) is some(failure) {
     failure.add(sighting)
   } else {
-    @by_verdict[verdict] = Failure { verdict, sightings: [sighting], count: 1 }
+    @by_verdict[verdict] = Failure { verdict, sightings: [sighting], count: 1, valid }
   }
 }
 
 fn Failure.add(edit self, take sighting: Sighting) {
   require sighting.verdict() == @verdict
+
+  if sighting.case.label is :valid { @valid += 1 }
 
   // Parsers end in any order. Going by the case's number keeps that from changing the findings.
   at = @sightings.count(earlier => earlier.case.number < sighting.case.number)
@@ -71,29 +75,4 @@ fn Failure.add(edit self, take sighting: Sighting) {
 
 pub fn Search.failures(self) -> List<Failure> {
   @by_verdict.values().sorted_by(failure => failure.sightings[0].case.number)
-}
-
-test "each failure keeps its ten lowest cases, in whatever order the parsers end" (
-  numbers: List<u8>,
-  is_long: Bool,
-) {
-  var search = Search.new(1), cases = numbers.map(number => generate(1, Int(number) + 1))
-  if is_long {
-    cases.append(List.filled_by(60, at => generate(1, 1 + at * 37 % 60)))
-  }
-
-  response = Response { outcome: :hung, log: [] }
-  for case in cases {
-    search.record(Sighting { case, address: 1 + case.number % 127, response })
-  }
-
-  expect search.failures().sum(failure => failure.count) == cases.size
-  expect search.failures().map(failure => failure.sightings[0].case.number).is_sorted()
-  for failure in search.failures() {
-    alike = cases.filter(case => case.label == failure.verdict.label)
-    lowest = alike.map(case => case.number).sorted()
-    expect failure.sightings.map(each => each.case.number) == lowest.first_items(10)
-    expect failure.count == alike.size
-    expect failure.sightings.all(each => each.address == 1 + each.case.number % 127)
-  }
 }

@@ -1,7 +1,7 @@
 // Shrinks one failing descriptor. It runs nothing itself: its owner runs the parser on `candidate`
 // and reports the response, until the shrinker is done.
 import ./cuts { Cuts }
-import ./descriptor { label }
+import ./descriptor { Label, label }
 import ./verdict { Response, Verdict, judge }
 
 // Once no cut helps, the smallest descriptor is run again. If it then fails in the same way it is
@@ -10,6 +10,8 @@ pub type Stage = shrinking | confirming | minimal | unrepeatable
 
 pub type Shrinker {
   pub readonly verdict: Verdict,
+  // The case keeps its label, even where the verdict has a signature in its place.
+  pub readonly label: Label,
   pub readonly smallest: List<u8>,
   // What the parser wrote when it last failed on `smallest`.
   pub readonly log: List<u8>,
@@ -20,7 +22,7 @@ pub type Shrinker {
   proposer: Proposer,
 }
   claim @failed_on.has((@smallest, @log))
-  claim label(@smallest) == @verdict.label and label(@candidate) == @verdict.label
+  claim label(@smallest) == @label and label(@candidate) == @label
   claim if @stage is :shrinking {
     @candidate.size < @smallest.size
   } else {
@@ -29,7 +31,7 @@ pub type Shrinker {
 
 // Starts from a descriptor on which the parser has failed with this response.
 pub fn Shrinker.new(bytes: [u8], response: Response) -> Shrinker {
-  claim result.smallest == bytes and result.verdict == judge(bytes, response.outcome)
+  claim result.smallest == bytes and result.verdict == judge(bytes, response)
   claim result.failed_on.size == 1 and result.failed_on[0].0 == bytes
   claim result.log == response.log and result.failed_on[0].1 == response.log
   claim not result.is_done()
@@ -37,7 +39,8 @@ pub fn Shrinker.new(bytes: [u8], response: Response) -> Shrinker {
   var proposer = Proposer { cuts: Cuts.of(bytes) }
   (stage, candidate) = proposer.next_step(bytes)
   Shrinker {
-    verdict: judge(bytes, response.outcome),
+    verdict: judge(bytes, response),
+    label: label(bytes),
     smallest: bytes,
     log: response.log,
     candidate,
@@ -54,31 +57,27 @@ pub fn Shrinker.report(edit self, response: Response) {
   require not @is_done()
 
   // A descriptor takes the place of the smallest exactly when it fails in the same way.
-  claim @verdict == old @verdict
+  claim @verdict == old @verdict and @label == old @label
   claim @smallest
-    == if judge(old @candidate, response.outcome) == @verdict {
-      old @candidate
-    } else {
-      old @smallest
-    }
+    == if judge(old @candidate, response) == @verdict { old @candidate } else { old @smallest }
 
   // A reproducer is only called minimal when the parser has just failed in that way on it.
   claim if @stage is :minimal {
-    @smallest == old @candidate and response.outcome == @verdict.outcome
+    @smallest == old @candidate and judge(@candidate, response) == @verdict
   }
 
   // That last run alone decides whether the failure repeats.
   claim @is_done() == (old @stage is :confirming)
-  claim if @stage is :unrepeatable { response.outcome != @verdict.outcome }
+  claim if @stage is :unrepeatable { judge(@candidate, response) != @verdict }
 
   claim @failed_on
-    == if judge(old @candidate, response.outcome) == @verdict {
+    == if judge(old @candidate, response) == @verdict {
       old @failed_on + [(old @candidate, response.log)]
     } else {
       old @failed_on
     }
 
-  is_same = response.outcome == @verdict.outcome
+  is_same = judge(@candidate, response) == @verdict
   if is_same {
     @failed_on = proof_only(@failed_on + [(@candidate, response.log)])
     @log = response.log

@@ -4,7 +4,7 @@ import ./generator { generate }
 import ./samples { device, endpoint, function, keyboard, nested, record, string }
 import ./verdict { Outcome }
 
-fn silent(outcome: Outcome) -> Response { Response { outcome, log: [] } }
+fn silent(outcome: Outcome) -> Response { Response.new(outcome, []) }
 
 fn shrink(bytes: [u8], parser: fn([u8]) -> Outcome) -> Shrinker {
   var shrinker = Shrinker.new(bytes, silent(parser(bytes)))
@@ -65,12 +65,12 @@ fn counting_parser(bytes: [u8], trigger: u8) -> Outcome {
 
 test "a reproducer fails as its case did, and has no byte to spare" (seed: u64, trigger: u8) {
   bytes = generate(seed, 1).bytes
-  wanted = judge(bytes, counting_parser(bytes, trigger))
+  wanted = judge(bytes, silent(counting_parser(bytes, trigger)))
   smallest = shrink(bytes, tried => counting_parser(tried, trigger)).smallest
-  expect judge(smallest, counting_parser(smallest, trigger)) == wanted
+  expect judge(smallest, silent(counting_parser(smallest, trigger))) == wanted
   for at in 0..smallest.size {
     shorter = concat([smallest[..at], smallest[at + 1..]])
-    expect judge(shorter, counting_parser(shorter, trigger)) != wanted
+    expect judge(shorter, silent(counting_parser(shorter, trigger))) != wanted
   }
 }
 
@@ -173,4 +173,19 @@ test "a descriptor isn't called minimal until every cut that keeps its label has
   }
 
   expect tried == Set.of(proposals.filter(smaller => label(smaller) == label(bytes)))
+}
+
+test "a reproducer keeps its case's signature, or its lack of one, and its label" {
+  bytes = device([string("abc"), record(4, 3, ['a', 0xff, 'c'])])
+  logs = ["", "p.c:1: Assertion failed", "p.c:2: Assertion failed"]
+  (with_abc, without_abc) = (each(0..3), each(0..3))
+  var shrinker = Shrinker.new(bytes, Response.new(:exited(1), copy logs[with_abc].bytes))
+  while not shrinker.is_done() {
+    log = logs[if shrinker.candidate.contains("abc") { with_abc } else { without_abc }]
+    shrinker.report(Response.new(:exited(1), copy log.bytes))
+  }
+
+  expect shrinker.stage == :minimal and label(shrinker.smallest) == :bad_utf8
+  expect shrinker.smallest.contains("abc") == (with_abc != without_abc)
+  expect shrinker.log == logs[with_abc].bytes
 }

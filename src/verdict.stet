@@ -1,5 +1,6 @@
 // Decides whether a parser did right by a descriptor.
 import ./descriptor { Label }
+import ./signature { signature_of }
 
 // How one run of the parser ended.
 pub type Outcome = configured | rejected | exited(code: Int) | killed(signal: Int) | hung
@@ -12,36 +13,71 @@ pub fn Outcome.of_exit_code(code: Int) -> Outcome {
 }
 
 // What came of one attach. `log` is the end of what the parser wrote to standard error.
-pub data Response { outcome: Outcome, log: List<u8> }
+pub type Response {
+  pub readonly outcome: Outcome,
+  pub readonly log: List<u8>,
+  pub readonly signature: Text?,
+}
+  // Hangs and wrong answers never have a signature.
+  claim @signature is none or @outcome is :exited(_) | :killed(_)
+
+pub fn Response.new(outcome: Outcome, take log: List<u8>) -> Response {
+  claim result.outcome == outcome and result.log == old log
+
+  signature = if outcome is :exited(_) | :killed(_) { signature_of(log, []) } else { none }
+  Response { outcome, log, signature }
+}
+
+// What tells apart two runs that end alike. The label only counts if there's no signature.
+pub type Clue = signature(Text) | label(Label)
 
 // Two runs fail in the same way if their verdicts are equal.
-pub data Verdict { outcome: Outcome, label: Label }
+pub data Verdict { outcome: Outcome, clue: Clue }
 
-pub fn judge(bytes: [u8], outcome: Outcome) -> Verdict {
+// `label` is that of the descriptor that the parser was given.
+pub fn Verdict.of(label: Label, response: Response) -> Verdict {
   // The shrinker's claims compare verdicts, so a verdict mustn't blur two ways of failing.
-  claim result.outcome == outcome and result.label == descriptor.label(bytes)
+  claim result.outcome == response.outcome
+  claim match result.clue {
+    :signature(text) => response.signature == text
+    :label(kept) => response.signature is none and kept == label
+  }
 
-  Verdict { outcome, label: descriptor.label(bytes) }
+  // Only two things pass: configuring a valid descriptor, and rejecting an invalid one.
+  claim result.is_failure()
+    == (response.outcome != if label is :valid { Outcome.configured } else { Outcome.rejected })
+
+  clue: Clue = if response.signature is some(text) { :signature(text) } else { :label(label) }
+  Verdict { outcome: response.outcome, clue }
+}
+
+pub fn judge(bytes: [u8], response: Response) -> Verdict {
+  claim result == Verdict.of(descriptor.label(bytes), response)
+
+  Verdict.of(descriptor.label(bytes), response)
 }
 
 pub fn Verdict.is_failure(self) -> Bool {
-  // Only two things pass: configuring a valid descriptor, and rejecting an invalid one.
-  claim result == (@outcome != if @label is :valid { Outcome.configured } else { Outcome.rejected })
-
   match @outcome {
-    :configured => @label is not :valid
-    :rejected => @label is :valid
+    :configured => @clue is not :label(:valid)
+    :rejected => @clue is :label(:valid)
     :exited(_) | :killed(_) | :hung => true
   }
 }
 
 pub fn Verdict.describe(self) -> Text {
-  match @outcome {
-    :configured => "configured {@label.phrase}"
-    :rejected => "rejected {@label.phrase}"
-    :exited(code) => "crashed with exit code {code} on {@label.phrase}"
-    :killed(signal) => "crashed with signal {signal} on {@label.phrase}"
-    :hung => "hung on {@label.phrase}"
+  ending = match @outcome {
+    :configured => "configured"
+    :rejected => "rejected"
+    :exited(code) => "crashed with exit code {code}"
+    :killed(signal) => "crashed with signal {signal}"
+    :hung => "hung"
+  }
+
+  match @clue {
+    :signature(text) => "{ending}: {text}"
+    :label(label) if @outcome is :configured | :rejected => "{ending} {label.phrase}"
+    :label(label) => "{ending} on {label.phrase}"
   }
 }
 

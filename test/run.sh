@@ -25,6 +25,11 @@ expect_line() {
   grep -qxF -- "$1" out || { echo "expected '$1' in:"; cat out; exit 1; }
 }
 
+# The rest of the line depends on the C library.
+expect_assertion() {
+  grep -q "^FAILED: crashed with signal 6: .*Assertion .*characters <= N" out || { cat out; exit 1; }
+}
+
 # The correct parser agrees with every label, with the whole pool in use at once.
 expect_exit 0 run --parser ./correct --seed 1 --cases 5000 -j 127 --addresses 127 --timeout 60s
 expect_line "addresses: 5,000 claimed = 1,225 configured + 3,775 released"
@@ -32,10 +37,12 @@ expect_line "addresses: 5,000 claimed = 1,225 configured + 3,775 released"
 # Each planted bug is found, and each reproducer fails again in the same way.
 expect_exit 1 run --parser ./buggy --seed 1 --cases 20 --timeout 2s
 expect_line "FAILED: hung on a descriptor whose declared length isn't its byte count"
-expect_line "FAILED: crashed with signal 6 on a valid descriptor"
+expect_assertion
 expect_line "FAILED: configured a descriptor whose declared length isn't its byte count"
 expect_line "3 findings"
 [ "$(wc -c < findings/seed-1-case-13.bin)" -eq 9 ]
+grep -q "Assertion .*characters <= 32" findings/seed-1-case-10.log
+grep -qx "label: a valid descriptor" findings/seed-1-case-10.txt
 for note in findings/*.txt; do
   expect_exit 1 replay "${note%.txt}.bin" --parser ./buggy --timeout 2s
   expect_line "FAILED: $(sed -n 's/^failure: //p' "$note")"
@@ -45,7 +52,7 @@ done
 # A finding's seed and number give the descriptor that it was shrunk from.
 "$PROGRAM" generate 1 10 > original
 expect_exit 1 replay original --parser ./buggy --timeout 60s
-expect_line "FAILED: crashed with signal 6 on a valid descriptor"
+expect_assertion
 
 # A parser inside the folder for findings is refused, with the reason (see NOTES.md).
 expect_exit 2 run --parser ./correct --cases 5 --out .
