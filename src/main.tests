@@ -33,6 +33,11 @@ fn parser(name: Str) -> u8 {
     ("drowsy", _) if bytes.size >= 20 => 3
     ("drowsy", _) if bytes.size == 12 => end_by(:hanging)
     ("two-faced", _) => end_by(planned_ending(if bytes.size >= 20 { "long" } else { "short" }))
+    ("sanitized", _) if bytes.size >= 12 => overflow(bytes)
+    ("asserting", _) if is_planned_crash(bytes) => {
+      say("p.c:7: Assertion failed on {bytes.size} bytes\n")
+      3
+    }
     ("counting", _) => count_copies()
     ("flaky", _) if is_planned_crash(bytes) => 3
     (_, :valid) => 0
@@ -112,6 +117,17 @@ fn crash_erratically(bytes: [u8]) -> u8 {
   code = u8(70 + sum % 3)
   io.save("crashes/{crash_name(code, Env.args()[0], bytes)}", "") catch e { panic("{e}") }
   code
+}
+
+// Always exits with 1, but has three bugs, and is silent on one. Its copies overtake each other.
+fn overflow(bytes: [u8]) -> u8 {
+  say(remark(bytes))
+  _ = tasks.sleep(10ms * (1 + bytes.sum(byte => Int(byte)) % 7))
+  if bytes.size >= 40 {
+    say("SUMMARY: AddressSanitizer: SEGV p.c:{if bytes.size >= 100 { 61 } else { 34 }}")
+  }
+
+  1
 }
 
 fn crash_name(code: u8, address: Str, bytes: [u8]) -> Text {
@@ -554,6 +570,46 @@ test "an interruption saves the case that was being shrunk" with scenarios {
     expect read_file_bytes("findings/seed-1-case-{number}.bin")
       == generator.generate(1, number).bytes
     expect_log_is_of("findings/seed-1-case-{number}.bin")
+  })
+}
+
+test "a fluke with a signature gives way to a case with another label" with scenarios {
+  with_tool(() => {
+    plan_crash(1, 1, :fluke)
+    plan_crash(1, 2, :real)
+    expect run_command("run --parser asserting --seed 1 --cases 2 --addresses 1").stdout
+      .contains("""
+        FAILED: crashed with exit code 3: p.c:7: Assertion failed on N bytes
+          2 cases (0 valid), such as case 2 at address 1, already minimal at 6 bytes
+          findings/seed-1-case-2.bin
+        1 finding
+        """)
+
+    expect noted("findings/seed-1-case-2.bin", "label") == descriptor.Label.wrong_length.phrase
+    expect read_file("findings/seed-1-case-2.log") == "p.c:7: Assertion failed on 6 bytes\n"
+  })
+}
+
+test "however many parsers run and whenever they're stopped, each finding has its own report"
+    with scenarios {
+  with_tool(() => {
+    process = start_command("run --parser sanitized --seed 1 --cases 12 -j {each(1, 8)}")
+    if each<Duration?>(none, 1500ms, 3s) is some(delay) {
+      _ = tasks.sleep(delay)
+      process.signal(:int)
+    }
+
+    _ = process.wait_for_exit(1h)
+    output = process.stdout()
+    counts = output.lines().filter_map(line => try line.strip_prefix("  ")?.cut(' ').0.to_int())
+    crashing = List.filled_by(12, at => generator.generate(1, at + 1).bytes.size >= 12)
+    expect counts.sum() == crashing.count(is_crash => is_crash)
+    expect failures_in(output).count(failure => failure.contains("SEGV")) == 2
+    for file in saved_files(output) {
+      replay = run_command("replay {file} --parser sanitized")
+      expect replay.stdout == "FAILED: {noted(file, "failure")}\n"
+      expect read_file(file.replace(".bin", ".log")) == replay.stderr
+    }
   })
 }
 
