@@ -17,6 +17,7 @@ pub data Setup {
   jobs: Int,
   addresses: Address,
   timeout: Duration,
+  markers: List<List<u8>> = [],
   shows_output: Bool = false,
 }
 
@@ -253,7 +254,7 @@ fn Bus.settle(edit self, address: Address, outcome: Outcome) -> Ended {
   Attach { tag, lease, log } =
     @attaches.swap_remove(address) else panic("each parser has an attach")
   if outcome is :configured { @pool.configure(take lease) } else { @pool.release(take lease) }
-  Ended { tag, address, response: Response.new(outcome, log) }
+  Ended { tag, address, response: Response.new(outcome, log, @setup.markers) }
 }
 
 // A parser is gone if it ended by itself, or if it was killed for hanging and wasn't given up on.

@@ -3,6 +3,7 @@ import cli
 import exec
 import io
 import sockets
+import system
 import ./audit { Audit }
 import ./bus { Setup, with_bus }
 import ./campaign { Conclusion }
@@ -46,36 +47,51 @@ data Run {
   addresses: Address = 8,  // how many bus addresses the pool has
   timeout: Timeout = 1s,   // how long the parser may take before it counts as hung
   out: cli.File?,          // the folder to save findings in, or else ./findings
+  // text that picks a crash's signature, in place of the usual markers
+  markers: Markers,
 }
 
 data Replay {
   parser: cli.Setting,    // the parser under test
   address: Address = 1,   // the bus address to attach at
   timeout: Timeout = 1s,  // how long the parser may take before it counts as hung
+  // text that picks a crash's signature, in place of the usual markers
+  markers: Markers,
 }
 
 type Count = Int where it >= 1, "has to be at least 1"
 type Timeout = Duration where it > 0s, "has to be more than 0s"
+type Markers = List<cli.AnyText> where it.all(each => not each.text().is_empty()), "can't be empty"
 
 Action is cli.Cli
 
 Run is cli.Cli {
-  parser as "--parser PROGRAM", jobs as "-j --jobs", out as "-o --out FOLDER"
+  parser as "--parser PROGRAM",
+  jobs as "-j --jobs",
+  out as "-o --out FOLDER",
+  markers as "--marker TEXT"
 }
 
-Replay is cli.Cli { parser as "--parser PROGRAM" }
+Replay is cli.Cli { parser as "--parser PROGRAM", markers as "--marker TEXT" }
+
+// A parser's output needn't be UTF-8, so neither need a marker.
+fn as_typed(markers: Markers) -> List<List<u8>> {
+  markers.map(marker => system.raw_name_bytes(marker.text()))
+}
 
 fn fuzz(options: Run) -> Conclusion {
   Run { parser, cases, jobs, addresses, timeout, .. } = options
   seed = options.seed else Random.bytes(8).load_le64(0)
   folder: Path = if options.out is some(out) { out.path() } else { "findings" }
-  campaign.run(Setup { parser, jobs, addresses, timeout }, seed, cases, folder)
+  markers = as_typed(options.markers)
+  campaign.run(Setup { parser, jobs, addresses, timeout, markers }, seed, cases, folder)
 }
 
 fn replay(file: Path, options: Replay) -> Conclusion {
-  Replay { parser, address, timeout } = options
+  Replay { parser, address, timeout, .. } = options
+  markers = as_typed(options.markers)
   bytes = io.read(file)
-  setup = Setup { parser, jobs: 1, addresses: address, timeout, shows_output: true }
+  setup = Setup { parser, jobs: 1, addresses: address, timeout, markers, shows_output: true }
   var response: Response? = none
   with Ledger = Audit.new() {
     with_bus(setup, (edit bus) => {

@@ -182,6 +182,34 @@ test "a number that is out of range is refused" with scenarios {
   })
 }
 
+test "an empty marker is refused" with scenarios {
+  with_tool(() => {
+    write_file("x", "")
+    markers = each("--marker ''", "--marker=", "--marker a --marker ''")
+    result = run_command("{each("run", "replay x")} --parser correct {markers}")
+    expect result.exit_code == 2 and result.stdout == ""
+    expect result.stderr.contains("--marker") and result.stderr.contains("can't be empty")
+  })
+}
+
+test "markers replace the usual ones in a run and in a replay" with scenarios {
+  with_tool(() => {
+    write_file("x", generator.generate(1, 1).bytes)
+    report = "Assertion failed\n--> a, b\nin c"
+    Exec.register("noisy", exec.Script { steps: [:read_to_end, :stderr(report)], code: 1 })
+    (markers, heading) = each(
+      ("", ": Assertion failed"),
+      ("--marker '-->' --marker 'in '", ": --> a, b"),
+      ("--marker 'a, c' --marker 'in ' --marker '-->'", ": in c"),
+      ("--marker absent", " on {descriptor.Label.overrun.phrase}"),
+    )
+
+    output =
+      run_command("{each("run --seed 1 --cases 1", "replay x")} --parser noisy {markers}").stdout
+    expect failures_in(output) == ["crashed with exit code 1{heading}"]
+  })
+}
+
 test "the largest --jobs means as many as there are addresses" with scenarios {
   with_tool(() => {
     expect run_command("run --parser correct --cases 3 --jobs {Int.max_value()}").exit_code == 0

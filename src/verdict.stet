@@ -21,10 +21,11 @@ pub type Response {
   // Hangs and wrong answers never have a signature.
   claim @signature is none or @outcome is :exited(_) | :killed(_)
 
-pub fn Response.new(outcome: Outcome, take log: List<u8>) -> Response {
+// Any `markers` take the place of the usual ones.
+pub fn Response.new(outcome: Outcome, take log: List<u8>, markers: [List<u8>] = []) -> Response {
   claim result.outcome == outcome and result.log == old log
 
-  signature = if outcome is :exited(_) | :killed(_) { signature_of(log, []) } else { none }
+  signature = if outcome is :exited(_) | :killed(_) { signature_of(log, markers) } else { none }
   Response { outcome, log, signature }
 }
 

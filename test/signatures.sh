@@ -183,3 +183,40 @@ read it
 FAILED: crashed with signal 4: p.c:3:9: runtime error: caf???-N + N.N in uint16_t
 END
 grep -q later err
+
+# Markers replace the usual ones, and their order counts.
+begin
+cat > 1 <<'END'
+n=$(wc -c)
+echo "SUMMARY: AddressSanitizer: SEGV in memcpy" >&2
+echo "    #0 0x7f$$ in memcpy" >&2
+if [ $n -ge 20 ]; then
+  echo "    #1 0x55$$ in parse_string (p+0x1a26)" >&2
+  echo "    #2 0x55$$ in parse_record (p+0x1888)" >&2
+fi
+exit 1
+END
+expect 1 run --parser sh --seed 1 --cases 2 --addresses 1 \
+  --marker ' in parse_' --marker ' in memcpy' <<'END'
+seed 1
+tried 2 cases, 0 of them valid
+FAILED: crashed with exit code 1: #N N in parse_string (p+0x1a26)
+  1 case (0 valid), first case 1 at address 1, shrunk from 30 bytes to 20
+  findings/seed-1-case-1.bin
+FAILED: crashed with exit code 1: SUMMARY: AddressSanitizer: SEGV in memcpy
+  1 case (0 valid), first case 2 at address 1, shrunk from 6 bytes to 4
+  findings/seed-1-case-2.bin
+2 findings
+addresses: 60 claimed = 0 configured + 60 released
+audit passed: 0 configured and 1 in the pool
+END
+
+# A marker is matched byte for byte, even if it isn't UTF-8.
+begin
+cat > 1 <<'END'
+printf 'cafe 1\ncaf\351 2\n' >&2
+exit 1
+END
+expect 1 replay 1 --parser sh --marker "$(printf 'caf\351')" <<'END'
+FAILED: crashed with exit code 1: caf? N
+END
