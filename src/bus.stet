@@ -2,7 +2,7 @@
 // of the parser runs.
 import children { Children }
 import cli
-import exec
+import exec { Exec }
 import tasks
 import unix { Stderr }
 import ./pool { Address, Lease, Ledger, Pool }
@@ -11,6 +11,10 @@ import ./verdict { Outcome, Response }
 
 // How much is kept from the end of a parser's standard error.
 const max_log_bytes = 65_536
+
+// How long a process may outlive its parser, and how often the bus looks whether it's gone.
+const patience = 10s
+const poll_interval = 50ms
 
 pub data Setup {
   parser: cli.Setting,
@@ -126,6 +130,13 @@ fn Bus.next_event(edit self) -> children.Event<Address>? {
 
 // Takes a piece of what the parser at this address has written to standard error.
 fn Bus.hear(edit self, address: Address, bytes: [u8]) {
+  // The attach keeps exactly the last 65,536 bytes, and no other attach gets any of them.
+  spec written = (old @attaches)[address].log + bytes
+  claim @attaches[address].log == written[max(written.size - 65_536, 0)..]
+  claim every other, attach in old @attaches {
+    other == address or @attaches[other].log == attach.log
+  }
+
   // A verdict doesn't depend on whether the output could be shown.
   if @setup.shows_output { _ = Stderr.write(bytes) }
 
@@ -155,6 +166,9 @@ pub fn Bus.attach(edit self, tag: Int, address: Address, descriptor: [u8]) {
   // That parser is sent the whole descriptor, and nothing else.
   claim before Children<Address>.send(_, to, bytes) { to == address and bytes == descriptor }
   claim Children.send.calls.size == 1
+
+  // Any parser that ends meanwhile is left for `wait`.
+  claim has_all_news(@exits, old @exits)
 
   lease = @pool.claim_address(address) else panic("there is room at this address")
   if @attaches.put(address, Attach { tag, lease }) is not none {
@@ -193,40 +207,78 @@ pub fn Bus.wait(edit self) -> List<Ended> {
 
   // An address is only given up on the news that its own parser is gone, and as that parser ended.
   claim before Bus.settle(_, address, outcome) {
-    last Children<Address>.next returned some(:exited(ended, run))
-      and ended == address
-      and is_gone(run)
-      and (outcome is :configured) == (run.status is :exited(0))
+    any outcome_of(run) returned judged {
+      judged == outcome
+        and was_heard(Exit { address, run }, (old @exits))
+        and is_gone(run)
+        and (outcome is :configured) == (run.status is :exited(0))
+    }
   }
 
-  // That news isn't enough, since it also comes for a parser whose processes were given up on.
+  claim if succeeds { @exits.is_empty() }
+
+  // That news isn't enough, since it also comes for a parser whose processes were given up on. So
+  // the last look for those came after all the news, and found none.
   claim before Bus.settle(_, _, _) {
-    after Children.wait returned _ { Watch.wait_for_survivors returned _ }
+    Bus.wait_for_survivors returned _
+      and if old @watch is :watching(inherited) {
+        after Children.wait returned _ { Exec.adopted called }
+          and last Exec.adopted returned :ok(running)
+          and running.all(pid => inherited.has(pid))
+      }
   }
 
   // No attach ends without the caller hearing of it, so no case goes unjudged.
   claim if succeeds { result.size == Bus.settle.calls.size }
 
   // If a parser can't be killed or run, the bus halts.
+  claim if succeeds { (old @exits).all(exit => is_gone(exit.run)) }
   claim if succeeds {
     every Children<Address>.next(_) returned event {
       if event is some(:exited(_, run)) { is_gone(run) }
     }
   }
 
-  while @exits.is_empty() and not tasks.is_canceled() { @listen() }
+  while @exits.is_empty() and not tasks.is_canceled() {
+    invariant has_all_news(@exits, old @exits)
+
+    @listen()
+  }
+
   if tasks.is_canceled() { fail Halt.interrupted }
 
-  watch = copy @watch
-  watch.wait_for_survivors(() => @listen_until_canceled())
+  @wait_for_survivors()
 
+  exits = replace(edit @exits, [])
   var ended = List<Ended>()
-  for exit in replace(edit @exits, []) { ended.push(@settle(exit.address, outcome_of(exit.run))) }
+  for at, exit in exits {
+    invariant exits[..at].all(earlier => is_gone(earlier.run))
+
+    ended.push(@settle(exit.address, outcome_of(exit.run)))
+  }
+
   ended
+}
+
+// Waits until no process of a parser that has ended is still running, or else halts the bus.
+fn Bus.wait_for_survivors(edit self) {
+  claim has_all_news(@exits, old @exits)
+
+  deadline = Clock.monotonic() + patience
+  while @watch.find_survivor() is some(survivor) {
+    if Clock.monotonic() >= deadline {
+      fail Halt.cannot_run("process {survivor}, of a copy that has ended, couldn't be killed")
+    }
+
+    tasks.limit_waits(poll_interval, () => @listen_until_canceled())
+    if tasks.is_canceled() { fail Halt.interrupted }
+  }
 }
 
 // Waits for the parsers to write or to end, and adds those that have ended to `exits`.
 fn Bus.listen(edit self) {
+  claim has_all_news(@exits, old @exits)
+
   while @untimed.pop() is some(address) { @parsers.set_time_limit(address, @setup.timeout) }
   @parsers.wait()
   while @next_event() is some(event) {
@@ -235,7 +287,25 @@ fn Bus.listen(edit self) {
 }
 
 fn Bus.listen_until_canceled(edit self) {
+  claim has_all_news(@exits, old @exits)
+
   while not tasks.is_canceled() { @listen() }
+}
+
+spec fn was_heard(exit: Exit, earlier: [Exit]) -> Bool {
+  earlier.has(exit)
+    or any Children<Address>.next(_) returned event {
+      event is some(:exited(address, run)) and exit == Exit { address, run }
+    }
+}
+
+// Whether `exits` has the earlier ones and those that have been reported since, and no others.
+spec fn has_all_news(exits: [Exit], earlier: [Exit]) -> Bool {
+  (every exit in exits { was_heard(exit, earlier) })
+    and (every exit in earlier { exits.has(exit) })
+    and every Children<Address>.next(_) returned event {
+      if event is some(:exited(address, run)) { exits.has(Exit { address, run }) }
+    }
 }
 
 fn Bus.settle(edit self, address: Address, outcome: Outcome) -> Ended {

@@ -165,6 +165,10 @@ pub fn Finding.save(self, folder: Path) -> Path {
 }
 
 fn Finding.save_note_and_log(self, folder: Path, name: Str) {
+  claim if succeeds {
+    any io.save(_, contents, _) returned _ { contents == @log() }
+  }
+
   // Each is tried even if the other can't be saved, since it may have an earlier run's to replace.
   io.save("{folder}/{name}.log", @log()) catch e {
     io.save("{folder}/{name}.txt", @note())

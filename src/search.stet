@@ -47,7 +47,16 @@ pub fn Search.run(edit self, edit bus: Bus, last: Int) {
   }
 }
 
+spec fn Search.count_of(self, verdict: Verdict) -> Int { @by_verdict.get(verdict)?.count else 0 }
+
 fn Search.record(edit self, take sighting: Sighting) {
+  // A failing case is counted once, under its own verdict, and a passing one isn't counted.
+  claim every way: Verdict {
+    @count_of(way)
+      == (old self).count_of(way)
+        + if way == (old sighting).verdict() and way.is_failure() { 1 } else { 0 }
+  }
+
   @tried += 1
   valid = if sighting.case.label is :valid { 1 } else { 0 }
   @valid += valid

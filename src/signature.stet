@@ -32,6 +32,9 @@ pub fn signature_of(log: [u8], markers: [List<u8>]) -> Text? uses nothing {
 
 // Leaves out what varies between two runs that meet the same bug, and what isn't safe to print.
 fn normalize(line: [u8]) -> Text {
+  // A parser can't put a line break or a terminal's escape in a report or a note.
+  claim result.bytes.all(byte => 32 <= byte <= 126)
+
   end = if line.find_bytes(overflow) is some(at) { at + overflow.size } else { line.size }
   kept = line[..end].trim_chars(blanks)
 

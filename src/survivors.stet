@@ -4,11 +4,7 @@
 // that doesn't die, and reports the parser as ended all the same. The fuzzer adopts such orphans,
 // so it can see for itself whether any is still running.
 import exec { Exec }
-import tasks
 import ./bus { Halt }
-
-const patience = 10s
-const poll_interval = 50ms
 
 // `inherited` lists the children that the fuzzer began with, such as the tee of `> >(tee log)`.
 pub type Watch = watching(inherited: List<Int>) | unsupported
@@ -26,23 +22,14 @@ pub fn Watch.begin() -> Watch {
   }
 }
 
-// Waits until no process of a parser that has ended is still running, or else halts the bus.
-// Between looks it calls `meanwhile`, which should return once it's canceled.
-pub fn Watch.wait_for_survivors(self, meanwhile: fn()) {
-  claim if succeeds and self is :watching(inherited) {
+// Returns a process that's still running though its parser has ended, if there is one.
+pub fn Watch.find_survivor(self) -> Int? {
+  claim if succeeds and result is none and self is :watching(inherited) {
     last Exec.adopted returned :ok(running) and running.all(pid => inherited.has(pid))
   }
 
-  :watching(inherited) = self else return
-  deadline = Clock.monotonic() + patience
-  while orphans().first_where(pid => not inherited.has(pid)) is some(survivor) {
-    if Clock.monotonic() >= deadline {
-      fail Halt.cannot_run("process {survivor}, of a copy that has ended, couldn't be killed")
-    }
-
-    tasks.limit_waits(poll_interval, meanwhile)
-    if tasks.is_canceled() { fail Halt.interrupted }
-  }
+  :watching(inherited) = self else return none
+  orphans().first_where(pid => not inherited.has(pid))
 }
 
 // Looks once, without waiting. If the look fails, any process may have survived.

@@ -53,7 +53,8 @@ pub fn Verdict.of(label: Label, response: Response) -> Verdict {
 }
 
 pub fn judge(bytes: [u8], response: Response) -> Verdict {
-  claim result == Verdict.of(descriptor.label(bytes), response)
+  claim result.outcome == response.outcome
+  claim response.signature is not none or result.clue == :label(descriptor.label(bytes))
 
   Verdict.of(descriptor.label(bytes), response)
 }
