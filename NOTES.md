@@ -2,7 +2,9 @@
 
 ## Open questions about the spec
 
-None.
+- What should `replay` do if whatever reads its standard error stalls? It can't both show all of the
+  parser's output in bounded memory and never block the parser. It shows everything, so it waits for
+  that reader, and so do the parser, its timeout and any signal. `run` isn't affected.
 
 ## Rules that must always hold
 
@@ -78,11 +80,13 @@ None.
   leaves the other files in its folder alone.
 - Every finding has a log, even an empty one, and even if it didn't repeat or the run was
   interrupted. It's from the latest attach of the saved reproducer that failed in the reported way,
-  or from the search if no case repeated.
+  or from the search if no case repeated. If the note or the log can't be saved, the other still is,
+  and the run ends with exit code 2. That, or a kill between the saves, can leave an earlier note or
+  log in place, if its .bin had been deleted.
 - `run` discards the parser's standard output, and parsers write no core files. What a parser leaves
   running is killed when it exits.
-- `replay` passes the parser's standard error on as it reads it. So that isn't a terminal, it may
-  show a little later than standard output, and `replay` and the parser wait for a slow reader.
+- `replay` passes the parser's standard error on as it reads it. So that isn't a terminal, and it
+  may show a little later than standard output.
 - A parser that can't be started or killed, or that waits for the terminal, ends the run with exit
   code 2, and isn't a finding. So does a process that it started and that can't be killed.
 - While a parser's process is slow to die, no address is given up and no attach begins, and after 10

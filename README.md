@@ -15,21 +15,42 @@ Build it, and try it on the example parser with its three bugs turned on:
 
 For each way in which the parser failed, that prints something like this:
 
-    FAILED: crashed with signal 6 on a valid descriptor
-      4 cases, first case 10 at address 6, shrunk from 189 bytes to 49
+    FAILED: crashed with signal 6: parser: examples/parser.c:33: parse_string: Assertion `characters <= N' failed.
+      5 cases (4 valid), first case 10 at address 6, shrunk from 189 bytes to 49
       findings/seed-1-case-10.bin
 
 If another reproducer has that name, the new one is seed-1-case-10-2.bin, and so on. A .txt file
-beside the reproducer has its seed, case number, mutations and address. To run the parser on a
-reproducer and see its output, or to get the descriptor that it was shrunk from:
+beside the reproducer has its seed, case number, mutations and address, and a .log file has the last
+65,536 bytes that the parser wrote to standard error as it failed on that reproducer. To run the
+parser on a reproducer and see its output, or to get the descriptor that it was shrunk from:
 
     out/busfuzz replay findings/seed-1-case-10.bin --parser /tmp/parser
     out/busfuzz generate 1 10 > /tmp/original.bin
 
-`run --help` lists the options: `--seed`, `--cases`, `--jobs`, `--addresses`, `--timeout` and
-`--out`. The exit code is 0 if the parser passed, 1 if it failed, and 2 if the fuzzer had trouble,
-such as a parser that can't be started. Ctrl-C saves what has been found, and still runs the audit.
-The parser can't be kept inside the `--out` folder or ./findings.
+`run --help` lists the options: `--seed`, `--cases`, `--jobs`, `--addresses`, `--timeout`,
+`--out` and `--marker`. The exit code is 0 if the parser passed, 1 if it failed, and 2 if the fuzzer
+had trouble, such as a parser that can't be started. Ctrl-C saves what has been found, and still
+runs the audit. The parser can't be kept inside the `--out` folder or ./findings.
+
+## Telling crashes apart
+
+A crash's *signature* is one line of its log. The first of these markers that the log has picks the
+first line that has it:
+
+    "Assertion "  "panicked at "  "SUMMARY: AddressSanitizer"  "runtime error: "  "SUMMARY: "
+
+What varies between runs is left out, so `(812) panicked at utf8.rs:7:12: 0x1f` becomes
+`(N) panicked at utf8.rs:7:12: N`. NOTES.md has the exact steps. Crashes with the same signature and
+the same signal or exit code are one finding. Other failures are grouped by how they ended and by
+what's wrong with the descriptor. `--marker TEXT`, on `run` and `replay`, replaces the markers. It
+may be repeated, and the order counts.
+
+A signature has its limits:
+
+- Bugs that crash in one common routine, such as memcpy, share a signature, unless
+  `--marker ' in parse_'` picks the parser's own frame.
+- A line that quotes the descriptor splits one bug into many findings. Each is shrunk and saved, and
+  takes a few hundred KB of memory until the run ends, so choose a marker for another line.
 
 ## What a parser has to do
 
@@ -77,11 +98,21 @@ anything, and its items, which fill the rest. Records nest at most 8 deep, count
 - *Outcomes.* The way that a process ended is read as the table above says. Carrying that outcome to
   the right case or finding is only tested.
 - *Reproducers.* However far shrinking got, a saved reproducer is one on which the parser was
-  reported to end in the same way, and has the same label. It's only called minimal after one more
-  such report. If that last run ends otherwise, the failure's next case is shrunk, and only when
-  none is left is the first saved unshrunk. While shrinking, each report is the outcome of an attach
-  that has just ended. That it's the attach of that descriptor, which cases the search keeps, the
-  file's name and note, and how small it gets are only tested.
+  reported to end in the same way, with the same signature or likewise none, and has its case's
+  label. It's only called minimal after one more such report. If that last run ends otherwise, the
+  failure's next case is shrunk, and only when none is left is the first saved unshrunk. While
+  shrinking, each report is that of an attach that has just ended. That it's the attach of that
+  descriptor, which cases the search keeps, the file's name and note, and how small it gets are only
+  tested.
+- *Logs.* Each piece of standard error that's added to an attach's log leaves it with exactly the
+  last 65,536 bytes, and changes no other attach's. The log that's saved came with a report that the
+  parser failed in that way on the saved reproducer. That every piece reaches its own attach, and
+  the log's name, are only tested.
+- *Signatures.* Only a crash has one, and a line that's made into one is printable ASCII. Which line
+  is picked, and how it's changed, are only tested.
+- *Counts.* When the search records a failing case, the count for its way of failing goes up by one
+  and no other changes. That each case is recorded once, and that the report shows those counts, are
+  only tested.
 - *The audit.* It only passes if it noted no mistake and no parser that may still be running, and
   its claims equal its configurations plus its releases. A run only counts as passed or failed if
   the bus never halted, every finding's save succeeded and the audit passed, and it then fails
@@ -97,8 +128,8 @@ If it reports an ordinary kill, the address may be reused, and the audit passes.
 
 - No path through the program drops a claimed address without configuring or releasing it, short of
   a panic or a kill. Only the bus configures or releases one, or starts a process.
-- The fuzzer removes no file, and only the line that writes a .txt note can replace one. Which name
-  a finding takes is only tested, including with two runs at once.
+- The fuzzer removes no file, and only the function that writes a note and a log can replace one.
+  Which name a finding takes is only tested, including with two runs at once.
 - The generator uses nothing but the seed and the case's number.
 
 **Checked at run time**
@@ -115,5 +146,7 @@ If it reports an ordinary kill, the address may be reused, and the audit passes.
   terminal, and a system without /proc, are only simulated.
 - Findings are saved after SIGINT, SIGTERM or SIGHUP, even if the parsers are slow to die, and those
   that were reported as saved outlast a power loss.
+- A parser that writes a gigabyte isn't blocked, and one that never stops is timed out. Parsers are
+  also read while others start or are slow to die. The fuzzer's memory was only measured by hand.
 - A reproducer that's called minimal has no byte, character, record or level of nesting to spare.
 - The labels agree with examples/parser.c on 5,000 descriptors.
