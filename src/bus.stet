@@ -239,6 +239,8 @@ pub fn Bus.wait(edit self) -> List<Ended> {
     }
   }
 
+  // An exit that was heard during an attach mustn't hide newer news, such as a start that failed.
+  if not @exits.is_empty() { tasks.limit_waits(0s, () => @listen()) }
   while @exits.is_empty() and not tasks.is_canceled() {
     invariant has_all_news(@exits, old @exits)
 

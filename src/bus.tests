@@ -203,7 +203,7 @@ test "however the bus halts, the audit only passes if no process is seen to be l
       Exec.orphans.push(exec.Orphan { pid: 998, is_running: true })
     }
 
-    limit = if ending is :interrupted { 1us } else { forever }
+    limit = if ending is :interrupted { 0s } else { forever }
     _ = tasks.limit_waits(limit, () => bus.wait()) catch halt {
       Exec.orphans.clear()
       match last_look {
@@ -326,5 +326,18 @@ test "parsers are read, but keep their addresses, while a process is slow to die
     expect released_early == 0
     expect ended.map(each => (each.response.outcome, each.response.log.utf8_lossy()))
       == [(:exited(3), ""), (:exited(4), "ab")]
+  })
+}
+
+test "a start that fails halts the next wait, even if another parser has already ended" {
+  with_bus(setup(4, 4), (edit bus) => {
+    bus.attach(3, 3, "descriptor".bytes)
+    _ = tasks.sleep(2s)
+    for address in 1..=2 { bus.attach(address, address, "descriptor".bytes) }
+    expect bus.exits.size == 1
+
+    Exec.spawn.answer_next(:not_runnable)
+    bus.attach(4, 4, "descriptor".bytes)
+    expect bus.wait() fails :cannot_run(_)
   })
 }

@@ -27,7 +27,8 @@ expect_line() {
 
 # The rest of the line depends on the C library.
 expect_assertion() {
-  grep -q "^FAILED: crashed with signal 6: .*Assertion .*characters <= N" out || { cat out; exit 1; }
+  grep -q "^FAILED: crashed with signal 6: .*Assertion .*characters <= N" out ||
+    { cat out; exit 1; }
 }
 
 # The correct parser agrees with every label, with the whole pool in use at once.

@@ -1,6 +1,6 @@
 #!/bin/sh
-# Checks with real processes how crashes are told apart. The parser is sh, which runs the file that's
-# named after its address.
+# Checks with real processes how crashes are told apart. The parser is sh, which runs the file
+# that's named after its address.
 set -eu
 
 top=$PWD
