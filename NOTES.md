@@ -2,9 +2,9 @@
 
 ## Open questions about the spec
 
-- What should `replay` do if whatever reads its standard error stalls? It can't both show all of the
-  parser's output in bounded memory and never block the parser. It shows everything, so it waits for
-  that reader, and so do the parser, its timeout and any signal. `run` isn't affected.
+- With `--fail-fast`, should the cases that are still running when one fails be killed? They're left
+  to end, since rule 10 has a failing case counted whatever the order in which parsers end. So
+  shrinking may begin up to a `--timeout` later, and there may be several findings to shrink.
 
 ## Rules that must always hold
 
@@ -26,6 +26,8 @@
 10. Every failing case is counted in exactly one finding, whatever the order in which parsers end.
 11. However much a parser writes in a run, it's never blocked, it's still timed out, and the
     fuzzer's memory doesn't grow with it.
+12. With `--fail-fast`, no new case begins once one is known to have failed.
+13. If no case fails, `--fail-fast` changes nothing: every case is tried, and the run passes.
 
 ## Other rules that a user would notice
 
@@ -59,6 +61,12 @@
   it's shrunk, though with a signature the next case may have another.
 - "Minimal" means that removing a byte, a character, a record or a level of nesting loses the
   failure. Bytes are never simplified, and a quite different descriptor might be smaller.
+- A case is known to have failed once the fuzzer hears that its parser has ended, even if it's busy
+  starting others. For a hang, that's when the kill has taken effect. `--fail-fast` doesn't resume
+  the search if the failure turns out not to repeat.
+- With `--fail-fast`, the line that counts cases gives the untried ones if the search has a finding
+  and tried fewer than `--cases`. They include any running cases that a signal or trouble then cut
+  off, so the two numbers always add up to `--cases`.
 - A case is shrunk at the address where it failed, which unplugs a device there even if another
   address is free. `replay` uses address 1 unless it's given `--address`.
 - A parser gets at least `--timeout`. If it has ended by the time a busy fuzzer looks, it counts by
@@ -86,7 +94,8 @@
 - `run` discards the parser's standard output, and parsers write no core files. What a parser leaves
   running is killed when it exits.
 - `replay` passes the parser's standard error on as it reads it. So that isn't a terminal, and it
-  may show a little later than standard output.
+  may show a little later than standard output. If whatever reads it stalls, `replay` waits for that
+  reader, and so do the parser, its timeout and any signal.
 - A parser that can't be started or killed, or that waits for the terminal, ends the run with exit
   code 2, and isn't a finding. So does a process that it started and that can't be killed.
 - While a parser's process is slow to die, no address is given up and no attach begins, and after 10
