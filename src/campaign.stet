@@ -15,7 +15,7 @@ pub table Conclusion | exit_code: u8 {
 }
 
 // Even if the bus halts, this saves what was found until then, and audits the addresses.
-pub fn run(setup: Setup, seed: u64, cases: Int, folder: Path) -> Conclusion {
+pub fn run(setup: Setup, seed: u64, cases: Int, fail_fast: Bool, folder: Path) -> Conclusion {
   // A run only passes or fails if the bus never halted, all was saved and the audit passed.
   claim if succeeds {
     (result is not :trouble)
@@ -31,7 +31,10 @@ pub fn run(setup: Setup, seed: u64, cases: Int, folder: Path) -> Conclusion {
 
   var found = List<Finding>(), audit = Audit.new(), is_whole = true
   with Ledger = edit audit {
-    with_bus(setup, (edit bus) => explore(edit bus, seed, cases, edit found)) catch halt {
+    with_bus(
+      setup,
+      (edit bus) => explore(edit bus, seed, cases, fail_fast, edit found),
+    ) catch halt {
       Log.line("busfuzz: {halt}")
       is_whole = false
     }
@@ -44,14 +47,23 @@ pub fn run(setup: Setup, seed: u64, cases: Int, folder: Path) -> Conclusion {
   if found.is_empty() { :passed } else { :failed }
 }
 
-fn explore(edit bus: Bus, seed: u64, cases: Int, edit found: List<Finding>) {
-  var search = Search.new(seed), halt: Halt? = none
+fn explore(edit bus: Bus, seed: u64, cases: Int, fail_fast: Bool, edit found: List<Finding>) {
+  var search = Search.new(seed, fail_fast), halt: Halt? = none
   search.run(edit bus, cases) catch reason { halt = reason }
-  tried = search.tried.with_noun("case", "cases")
-  Console.print("tried {tried}, {search.valid.with_commas()} of them valid")
+  Console.print(case_counts(search, cases))
   found = search.failures().map(failure => Finding.new(failure))
   if halt is some(reason) { fail reason }
   shrink_all(edit found, edit bus)
+}
+
+fn case_counts(search: Search, cases: Int) -> Text {
+  tried = search.tried.with_noun("case", "cases")
+  var line = "tried {tried}, {search.valid.with_commas()} of them valid"
+  if search.has_stopped() and search.tried < cases {
+    line.add(", and stopped with {(cases - search.tried).with_commas()} untried")
+  }
+
+  line
 }
 
 // Prints and saves the findings, and returns whether all were saved.

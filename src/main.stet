@@ -47,6 +47,7 @@ data Run {
   addresses: Address = 8,  // how many bus addresses the pool has
   timeout: Timeout = 1s,   // how long the parser may take before it counts as hung
   out: cli.File?,          // the folder to save findings in, or else ./findings
+  fail_fast: Bool,         // begin no new case once one has failed
   // text that picks a crash's signature, in place of the usual markers
   markers: Markers,
 }
@@ -80,11 +81,11 @@ fn as_typed(markers: Markers) -> List<List<u8>> {
 }
 
 fn fuzz(options: Run) -> Conclusion {
-  Run { parser, cases, jobs, addresses, timeout, .. } = options
+  Run { parser, cases, jobs, addresses, timeout, fail_fast, .. } = options
   seed = options.seed else Random.bytes(8).load_le64(0)
   folder: Path = if options.out is some(out) { out.path() } else { "findings" }
   markers = as_typed(options.markers)
-  campaign.run(Setup { parser, jobs, addresses, timeout, markers }, seed, cases, folder)
+  campaign.run(Setup { parser, jobs, addresses, timeout, markers }, seed, cases, fail_fast, folder)
 }
 
 fn replay(file: Path, options: Replay) -> Conclusion {

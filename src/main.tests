@@ -38,6 +38,7 @@ fn parser(name: Str) -> u8 {
       say("p.c:7: Assertion failed on {bytes.size} bytes\n")
       3
     }
+    ("staggered", _) => end_by_address()
     ("counting", _) => count_copies()
     ("flaky", _) if is_planned_crash(bytes) => 3
     (_, :valid) => 0
@@ -82,6 +83,18 @@ fn end_by(ending: Ending) -> u8 {
 fn planned_ending(name: Str) -> Ending {
   plan = io.read_text("plans/{name}") catch e { panic("{e}") }
   Ending.from_name(plan) else panic("{plan} isn't an ending")
+}
+
+// Crashes at address 2 while it's still busy rejecting at 1, and hangs at any other.
+fn end_by_address() -> u8 {
+  (delay, code): (Duration, u8) = match Env.args()[0] {
+    "1" => (2s, 65)
+    "2" => (1s, 3)
+    else => (24h, 0)
+  }
+
+  _ = tasks.sleep(delay)
+  code
 }
 
 // Configures anything, slowly. It records under crowds/ how many copies were running as it began.
@@ -872,5 +885,104 @@ test "whatever fails, no address leaks, and what was reported as saved lasts" wi
       expect result.stdout.contains("audit passed")
       expect saved_files(result.stdout).size == failures_in(result.stdout).size
     }
+  })
+}
+
+fn case_line(output: Str) -> Text { copy output.lines()[1] }
+
+test "only run takes --fail-fast, and with no value" with scenarios {
+  with_tool(() => {
+    write_file("x", "")
+    expect run_command("run --help").stdout.contains("--fail-fast")
+    result = run_command(each("replay x --fail-fast", "run --fail-fast=yes") + " --parser correct")
+    expect result.exit_code == 2 and result.stdout == "" and result.stderr.contains("--fail-fast")
+  })
+}
+
+test "--fail-fast is like asking for just the cases up to the first failure" with scenarios {
+  with_tool(() => {
+    (name, first) =
+      each(("gullible", 1), ("lenient", 2), ("strict", 3), ("buggy", 11), ("sanitized", 1))
+    run = "run --parser {name} --seed 1 --jobs 1"
+    short = run_command("{run} --cases {first} --out short")
+    expect run_command("{run} --cases {first} --fail-fast --out short") == short
+
+    cases = each(first + 1, Int.max_value())
+    counts = case_line(short.stdout)
+    stopped = "{counts}, and stopped with {(cases - first).with_commas()} untried"
+    expect run_command("{run} --cases {cases} --fail-fast") == CommandResult {
+      exit_code: 1,
+      stdout: short.stdout.replace(counts, stopped).replace("short/", "findings/"),
+    }
+
+    for extension in ["bin", "txt", "log"] {
+      file = "seed-1-case-{first}.{extension}"
+      expect read_file_bytes("findings/{file}") is some(saved)
+        and read_file_bytes("short/{file}") == saved
+    }
+  })
+}
+
+test "--fail-fast changes nothing if no case fails" with scenarios {
+  with_tool(() => {
+    run = "run --parser correct --seed 1 --cases 40 --jobs {each(1, 4, 8)}"
+    plain = run_command(run)
+    expect plain.exit_code == 0 and run_command("{run} --fail-fast") == plain
+  })
+}
+
+test "with --fail-fast, a fluke still ends the search" with scenarios {
+  with_tool(() => {
+    plan_crash(1, 2, :fluke)
+    plan_crash(1, 4, :real)
+    result = run_command("run --parser flaky --seed 1 --cases 10 --addresses 1 --fail-fast")
+    expect result.exit_code == 1 and result.stdout.contains("the failure didn't always repeat")
+    expect case_line(result.stdout) == "tried 2 cases, 0 of them valid, and stopped with 8 untried"
+  })
+}
+
+const staggered_run = "run --parser staggered --seed 1 --addresses 3 --timeout 1m --fail-fast"
+
+test "with --fail-fast, the cases that are running still end and count" with scenarios {
+  with_tool(() => {
+    (cases, ending) = each((3, ""), (2000, ", and stopped with 1,997 untried"))
+    process = start_command("{staggered_run} --cases {cases}")
+    expect process.wait_for_exit(24h) == 1
+    output = process.stdout()
+    expect case_line(output) == "tried 3 cases, 1 of them valid{ending}"
+    expect saved_files(output) == ["findings/seed-1-case-2.bin", "findings/seed-1-case-3.bin"]
+    expect output.ends_with("audit passed: 0 configured and 3 in the pool\n")
+  })
+}
+
+test "an interrupted search only gives its untried cases if a failure had ended it" with scenarios {
+  with_tool(() => {
+    (options, delay, counts) = each(
+      (staggered_run, 500ms, "tried 0 cases, 0 of them valid"),
+      (staggered_run, 1500ms, "tried 1 case, 0 of them valid, and stopped with 9 untried"),
+      (staggered_run.trim_suffix(" --fail-fast"), 1500ms, "tried 1 case, 0 of them valid"),
+    )
+
+    process = start_command("{options} --cases 10")
+    _ = tasks.sleep(delay)
+    process.signal(:int)
+    expect process.wait_for_exit(20s) == 130
+    expect case_line(process.stdout()) == counts and process.stdout().contains("audit passed")
+  })
+}
+
+test "a search that has trouble only gives its untried cases if a failure had ended it"
+    with scenarios {
+  with_tool(() => {
+    counts = if each(true, false) {
+      lose_kills(1)
+      "tried 2 cases, 0 of them valid, and stopped with 8 untried"
+    } else {
+      Exec.spawn.answer_next(:not_runnable)
+      "tried 0 cases, 0 of them valid"
+    }
+
+    process = start_command("{staggered_run} --cases 10")
+    expect process.wait_for_exit(1h) == 2 and case_line(process.stdout()) == counts
   })
 }

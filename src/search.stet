@@ -19,14 +19,19 @@ pub data Failure { verdict: Verdict, sightings: List<Sighting>, count: Int, vali
 
 pub type Search {
   pub readonly seed: u64,
+  fail_fast: Bool,
   pub readonly tried: Int = 0,
   pub readonly valid: Int = 0,
   by_verdict: Map<Verdict, Failure> = Map(),
 }
 
-pub fn Search.new(seed: u64) -> Search { Search { seed } }
+pub fn Search.new(seed: u64, fail_fast: Bool = false) -> Search { Search { seed, fail_fast } }
 
-// Tries the cases from 1 to `last`. If the bus halts, what was found until then is kept.
+// Whether a failure has ended the search.
+pub fn Search.has_stopped(self) -> Bool { @fail_fast and not @by_verdict.is_empty() }
+
+// Tries the cases from 1 to `last`. If a failure ends the search, the cases that are running still
+// end and count. If the bus halts, what was found until then is kept.
 pub fn Search.run(edit self, edit bus: Bus, last: Int) {
   // The parser gets exactly the descriptor that the seed and the case's number name.
   claim before Bus.attach(_, number, _, descriptor) {
@@ -34,8 +39,8 @@ pub fn Search.run(edit self, edit bus: Bus, last: Int) {
   }
 
   var started = 0
-  while started < last or not bus.is_idle() {
-    while started < last and bus.vacancy() is some(address) {
+  while (started < last and not @has_stopped()) or not bus.is_idle() {
+    while started < last and not @has_stopped() and bus.vacancy() is some(address) {
       started += 1
       bus.attach(started, address, generate(@seed, started).bytes)
     }
