@@ -28,6 +28,9 @@ pub data Setup {
 // `tag` is the number that the caller gave the attach.
 pub data Ended { tag: Int, address: Address, response: Response }
 
+// An attach whose parser has ended, but which still holds its address.
+pub data Pending { tag: Int, outcome: Outcome }
+
 // Why the bus can't go on. None of these says anything about a descriptor.
 pub type Halt = interrupted | cannot_run(reason: LogLine)
 
@@ -154,6 +157,15 @@ pub fn Bus.vacancy(self) -> Address? {
 
 pub fn Bus.has_room_at(self, address: Address) -> Bool {
   @attaches.size < @setup.jobs and not @pool.is_held(address)
+}
+
+// Returns how parsers have been heard to end since the last `wait`, which an attach may hear of.
+pub fn Bus.pending(self) -> List<Pending> {
+  @exits.filter_map(exit => {
+    // This one has no outcome, and the next `wait` halts the bus for it.
+    outcome = outcome_of(exit.run) catch _ { return none }
+    Pending { tag: @attaches[exit.address].tag, outcome }
+  })
 }
 
 // Starts a parser on the descriptor. A later `wait` says how it ended, or that it couldn't start.

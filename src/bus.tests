@@ -329,6 +329,16 @@ test "parsers are read, but keep their addresses, while a process is slow to die
   })
 }
 
+test "a parser that ends during another's start is pending until the next wait" {
+  with_bus(setup(4, 4), (edit bus) => {
+    bus.attach(30, 3, "descriptor".bytes)
+    _ = tasks.sleep(2s)
+    for address in 1..=2 { bus.attach(address, address, "descriptor".bytes) }
+    expect bus.pending() == [Pending { tag: 30, outcome: :exited(1) }]
+    expect bus.wait().map(ended => ended.tag) == [30] and bus.pending().is_empty()
+  })
+}
+
 test "a start that fails halts the next wait, even if another parser has already ended" {
   with_bus(setup(4, 4), (edit bus) => {
     bus.attach(3, 3, "descriptor".bytes)

@@ -986,3 +986,20 @@ test "a search that has trouble only gives its untried cases if a failure had en
     expect process.wait_for_exit(1h) == 2 and case_line(process.stdout()) == counts
   })
 }
+
+test "with --fail-fast, a failure that's heard while the bus is being filled stops the filling"
+    with scenarios {
+  with_tool(() => {
+    // Case 1 is invalid, so it only passes with 65. Every other copy takes its time.
+    code = each(0, 3, 65)
+    Exec.register("hasty", exec.Script { steps: [:read_to_end, :sleep(500ms)], code: 65 })
+    Exec.register_once("hasty", exec.Script { code })
+    run = "run --parser hasty --seed 1 --cases 20 --jobs 20 --addresses 20 --fail-fast"
+    expect case_line(run_command(run).stdout)
+      == if code == 65 {
+        "tried 20 cases, {count_labeled(:valid, 1, 20)} of them valid"
+      } else {
+        "tried 2 cases, 0 of them valid, and stopped with 18 untried"
+      }
+  })
+}

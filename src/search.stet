@@ -1,5 +1,5 @@
 // Tries a seed's cases on the parser, and keeps the first few cases for each way in which it fails.
-import ./bus { Bus }
+import ./bus { Bus, Pending }
 import ./generator { Case, generate }
 import ./pool { Address }
 import ./verdict { Response, Verdict }
@@ -23,6 +23,7 @@ pub type Search {
   pub readonly tried: Int = 0,
   pub readonly valid: Int = 0,
   by_verdict: Map<Verdict, Failure> = Map(),
+  running: Map<Int, Case> = Map(),
 }
 
 pub fn Search.new(seed: u64, fail_fast: Bool = false) -> Search { Search { seed, fail_fast } }
@@ -40,16 +41,27 @@ pub fn Search.run(edit self, edit bus: Bus, last: Int) {
 
   var started = 0
   while (started < last and not @has_stopped()) or not bus.is_idle() {
-    while started < last and not @has_stopped() and bus.vacancy() is some(address) {
+    while started < last and not @must_stop(bus) and bus.vacancy() is some(address) {
       started += 1
-      bus.attach(started, address, generate(@seed, started).bytes)
+      case = generate(@seed, started)
+      bus.attach(started, address, case.bytes)
+      @running[started] = case
     }
 
     for ended in bus.wait() {
-      case = generate(@seed, ended.tag)
+      case = @running.swap_remove(ended.tag) else panic("each attach has a case")
       @record(Sighting { case, address: ended.address, response: ended.response })
     }
   }
+}
+
+// Filling the bus takes a while, so it may hear of a failure long before the search records it.
+fn Search.must_stop(self, bus: Bus) -> Bool {
+  @has_stopped() or (@fail_fast and bus.pending().any(pending => @is_failure(pending)))
+}
+
+fn Search.is_failure(self, pending: Pending) -> Bool {
+  Verdict { outcome: pending.outcome, clue: :label(@running[pending.tag].label) }.is_failure()
 }
 
 spec fn Search.count_of(self, verdict: Verdict) -> Int { @by_verdict.get(verdict)?.count else 0 }

@@ -138,3 +138,13 @@ echo "exit 65" > 1
 : > empty
 expect 2 replay empty --parser sh --fail-fast < /dev/null
 grep -q -- --fail-fast err
+
+# A failure is heard while the other parsers are being started, long before there are 127.
+begin
+code=0
+"$PROGRAM" run --parser false --seed 1 -j 127 --addresses 127 --timeout 60s --fail-fast > out ||
+  code=$?
+[ "$code" = 1 ]
+tried=$(sed -n 's/^tried \([0-9]*\) case.*/\1/p' out)
+[ "$tried" -lt 127 ] || { cat out; exit 1; }
+grep -q ", and stopped with $((1000 - tried)) untried$" out

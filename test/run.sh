@@ -35,6 +35,11 @@ expect_assertion() {
 expect_exit 0 run --parser ./correct --seed 1 --cases 5000 -j 127 --addresses 127 --timeout 60s
 expect_line "addresses: 5,000 claimed = 1,225 configured + 3,775 released"
 
+# So --fail-fast tries every case too.
+expect_exit 0 run --parser ./correct --seed 1 --cases 5000 -j 127 --addresses 127 --timeout 60s \
+  --fail-fast
+expect_line "tried 5,000 cases, 1,225 of them valid"
+
 # Each planted bug is found, and each reproducer fails again in the same way.
 expect_exit 1 run --parser ./buggy --seed 1 --cases 20 --timeout 2s
 expect_line "FAILED: hung on a descriptor whose declared length isn't its byte count"
