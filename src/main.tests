@@ -39,6 +39,10 @@ fn parser(name: Str) -> u8 {
       3
     }
     ("staggered", _) => end_by_address()
+    ("sluggish", _) => {
+      _ = tasks.sleep(100ms * (1 + bytes.size % 7))
+      if label is :valid | :wrong_count | :bad_utf8 { 0 } else { 65 }
+    }
     ("counting", _) => count_copies()
     ("flaky", _) if is_planned_crash(bytes) => 3
     (_, :valid) => 0
@@ -1001,5 +1005,23 @@ test "with --fail-fast, a failure that's heard while the bus is being filled sto
       } else {
         "tried 2 cases, 0 of them valid, and stopped with 18 untried"
       }
+  })
+}
+
+type FewJobs = Int where 1 <= it <= 8
+
+test "however parsers overtake each other, --fail-fast is like asking for the cases that it tried" (
+  seed: u64,
+  jobs: FewJobs,
+) with scenarios {
+  with_tool(() => {
+    run = "run --parser sluggish --seed {seed} --jobs {jobs}"
+    fast = run_command("{run} --cases 30 --fail-fast")
+    tried = case_line(fast.stdout).split(' ').get(1)?.to_int() else panic("{fast.stdout}")
+    plain = run_command("{run} --cases {tried}")
+    counts = case_line(plain.stdout)
+    stopped = if tried < 30 { "{counts}, and stopped with {30 - tried} untried" } else { counts }
+    expect fast == CommandResult { ..plain, stdout: plain.stdout.replace(counts, stopped) }
+    expect fast.exit_code == 1 or tried == 30
   })
 }
