@@ -161,6 +161,13 @@ pub fn Bus.has_room_at(self, address: Address) -> Bool {
 
 // Returns how parsers have been heard to end since the last `wait`, which an attach may hear of.
 pub fn Bus.pending(self) -> List<Pending> {
+  // No parser that's known to be gone is left out.
+  claim every exit in @exits {
+    if is_gone(exit.run) {
+      result.has(Pending { tag: @attaches[exit.address].tag, outcome: outcome_of(exit.run) })
+    }
+  }
+
   @exits.filter_map(exit => {
     // This one has no outcome, and the next `wait` halts the bus for it.
     outcome = outcome_of(exit.run) catch _ { return none }

@@ -2,7 +2,7 @@
 import ./bus { Bus, Pending }
 import ./generator { Case, generate }
 import ./pool { Address }
-import ./verdict { Response, Verdict }
+import ./verdict { Outcome, Response, Verdict }
 
 // A failure's first case may be a fluke, so this many are kept to be shrunk.
 const max_sightings = 10
@@ -25,6 +25,9 @@ pub type Search {
   by_verdict: Map<Verdict, Failure> = Map(),
   running: Map<Int, Case> = Map(),
 }
+  claim every number, case in @running {
+    number >= 1 and case.label == generate(@seed, number).label
+  }
 
 pub fn Search.new(seed: u64, fail_fast: Bool = false) -> Search { Search { seed, fail_fast } }
 
@@ -39,19 +42,58 @@ pub fn Search.run(edit self, edit bus: Bus, last: Int) {
     1 <= number <= last and descriptor == generate(old @seed, number).bytes
   }
 
+  // With `fail_fast`, no case begins once the bus has reported a failure, or even heard of one.
+  claim before Bus.attach(on, _, _, _) {
+    if old @fail_fast {
+      have_all_passed(old @seed)
+        and every pending in on.pending() { passes(old @seed, pending.tag, pending.outcome) }
+    }
+  }
+
+  // Nothing but a failure stops the search, and no case that began is left running.
+  claim @has_stopped()
+    == ((old self).has_stopped() or (old @fail_fast and not have_all_passed(old @seed)))
+  claim if succeeds and not @has_stopped() { Bus.attach.calls.size == max(last, 0) }
+  claim if succeeds { bus.is_idle() }
+
   var started = 0
   while (started < last and not @has_stopped()) or not bus.is_idle() {
+    invariant @has_stopped()
+      == ((old self).has_stopped() or (@fail_fast and not have_all_passed(@seed)))
+    invariant Bus.attach.calls.size == started and started <= max(last, 0)
+
     while started < last and not @must_stop(bus) and bus.vacancy() is some(address) {
+      invariant Bus.attach.calls.size == started and started <= max(last, 0)
+
       started += 1
       case = generate(@seed, started)
       bus.attach(started, address, case.bytes)
       @running[started] = case
     }
 
-    for ended in bus.wait() {
+    spec had_stopped = @has_stopped()
+    attaches = bus.wait()
+    for at, ended in attaches {
+      invariant @has_stopped()
+        == (had_stopped
+          or (@fail_fast
+            and not attaches[..at].all(each => passes(@seed, each.tag, each.response.outcome))))
+
       case = @running.swap_remove(ended.tag) else panic("each attach has a case")
       @record(Sighting { case, address: ended.address, response: ended.response })
     }
+  }
+}
+
+spec fn passes(seed: u64, number: Int, outcome: Outcome) -> Bool {
+  number >= 1
+    and outcome
+      == if generate(seed, number).label is :valid { Outcome.configured } else { Outcome.rejected }
+}
+
+spec fn have_all_passed(seed: u64) -> Bool {
+  every Bus.wait(_) returned attaches {
+    every ended in attaches { passes(seed, ended.tag, ended.response.outcome) }
   }
 }
 
