@@ -39,6 +39,10 @@ chmod +x chatty
 "$PROGRAM" replay long --parser ./chatty --timeout 60s > out 2> err
 cmp long err
 
+# It waits for a reader that stalls, and so drops nothing.
+"$PROGRAM" replay long --parser ./chatty --timeout 60s 2>&1 > out | { sleep 2; cmp long -; }
+grep -q "^passed" out
+
 # A parser that writes a gigabyte isn't blocked, and one that never stops is timed out.
 cat > flood <<'END'
 #!/bin/sh
