@@ -4,7 +4,8 @@
 
 - With `--fail-fast`, should the cases that are still running when one fails be killed? They're left
   to end, since rule 10 has a failing case counted whatever the order in which parsers end. So
-  shrinking may begin up to a `--timeout` later, and there may be several findings to shrink.
+  shrinking may begin up to a `--timeout` later, and there may be several findings to shrink. If
+  they were killed, a run would be quicker, but a quick failure would hide an earlier case's hang.
 
 ## Rules that must always hold
 

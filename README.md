@@ -27,10 +27,21 @@ parser on a reproducer and see its output, or to get the descriptor that it was 
     out/busfuzz replay findings/seed-1-case-10.bin --parser /tmp/parser
     out/busfuzz generate 1 10 > /tmp/original.bin
 
-`run --help` lists the options: `--seed`, `--cases`, `--jobs`, `--addresses`, `--timeout`,
-`--out` and `--marker`. The exit code is 0 if the parser passed, 1 if it failed, and 2 if the fuzzer
-had trouble, such as a parser that can't be started. Ctrl-C saves what has been found, and still
-runs the audit. The parser can't be kept inside the `--out` folder or ./findings.
+`run --help` lists the options: `--seed`, `--cases`, `--jobs`, `--addresses`, `--timeout`, `--out`,
+`--fail-fast` and `--marker`. The exit code is 0 if the parser passed, 1 if it failed, and 2 if the
+fuzzer had trouble, such as a parser that can't be started. Ctrl-C saves what has been found, and
+still runs the audit. The parser can't be kept inside the `--out` folder or ./findings.
+
+## Stopping at the first failure
+
+With `run --fail-fast`, no new case begins once one is known to have failed, even if that failure
+turns out not to repeat. The cases that are already running end, within `--timeout`, and count as
+usual, so there may be more than one finding. Then shrinking, the report and the audit go on as in
+any run. If that left cases untried, the run says how many:
+
+    tried 3 cases, 1 of them valid, and stopped with 1,997 untried
+
+If no case fails, the option changes nothing.
 
 ## Telling crashes apart
 
@@ -113,6 +124,11 @@ anything, and its items, which fill the rest. Records nest at most 8 deep, count
 - *Counts.* When the search records a failing case, the count for its way of failing goes up by one
   and no other changes. That each case is recorded once, and that the report shows those counts, are
   only tested.
+- *Stopping early.* With `--fail-fast`, no case begins once the bus has reported a failing one, or
+  has heard that a parser ended in a way that fails its case. Without it, or if no case fails, the
+  search begins as many cases as it was asked for and waits for them all, unless the bus halts. That
+  the option reaches the search, the count of untried cases, and that the rest of the run is
+  unchanged are only tested.
 - *The audit.* It only passes if it noted no mistake and no parser that may still be running, and
   its claims equal its configurations plus its releases. A run only counts as passed or failed if
   the bus never halted, every finding's save succeeded and the audit passed, and it then fails
