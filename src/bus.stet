@@ -159,7 +159,7 @@ pub fn Bus.has_room_at(self, address: Address) -> Bool {
   @attaches.size < @setup.jobs and not @pool.is_held(address)
 }
 
-// Returns how parsers have been heard to end since the last `wait`, which an attach may hear of.
+// Returns the attaches whose parsers were heard to end during a later attach. `wait` settles them.
 pub fn Bus.pending(self) -> List<Pending> {
   // No parser that's known to be gone is left out.
   claim every exit in @exits {
