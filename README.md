@@ -106,34 +106,36 @@ anything, and its items, which fill the rest. Records nest at most 8 deep, count
   down, it tries to kill the parsers and looks again. Unless that finds none, it reports each
   remaining address to the audit before releasing it. That the look finds every such process is only
   tested.
-- *Outcomes.* The way that a process ended is read as the table above says. Carrying that outcome to
-  the right case or finding is only tested.
-- *Reproducers.* However far shrinking got, a saved reproducer is one on which the parser was
-  reported to end in the same way, with the same signature or likewise none, and has its case's
-  label. It's only called minimal after one more such report. If that last run ends otherwise, the
-  failure's next case is shrunk, and only when none is left is the first saved unshrunk. While
-  shrinking, each report is that of an attach that has just ended. That it's the attach of that
-  descriptor, which cases the search keeps, the file's name and note, and how small it gets are only
-  tested.
-- *Logs.* Each piece of standard error that's added to an attach's log leaves it with exactly the
-  last 65,536 bytes, and changes no other attach's. The log that's saved came with a report that the
-  parser failed in that way on the saved reproducer. That every piece reaches its own attach, and
-  the log's name, are only tested.
-- *Signatures.* Only a crash has one, and a line that's made into one is printable ASCII. Which line
-  is picked, and how it's changed, are only tested.
+- *Outcomes.* A parser's reported ending is read as the table above says. The timeout itself is only
+  tested, and suspending the fuzzer, as with Ctrl-Z, can make a correct parser count as hung.
+- *Reproducers.* However far shrinking got, the parser was reported to fail on the saved reproducer
+  in the same way as on its case: the same ending, and the same signature or likewise none.
+  Shrinking keeps the case's label, and ends with one more run on the result. If that doesn't fail
+  in the same way, the failure's next case is shrunk, and if none repeats, the first is saved
+  unshrunk. Only a failure's first ten cases get a turn. That limit, how small a reproducer gets,
+  and its name and note are only tested.
+- *Logs.* An attach's log is exactly the last 65,536 bytes of the standard error that was added to
+  it, and adding to one log changes no other. The log that's saved is from a run that was reported
+  to fail in that way on the saved reproducer. The log's name is only tested.
+- *Signatures.* Only a crash has one, and turning a line into one leaves only printable ASCII. Which
+  line is picked, and how else it's changed, are only tested.
 - *Counts.* When the search records a failing case, the count for its way of failing goes up by one
-  and no other changes. That each case is recorded once, and that the report shows those counts, are
-  only tested.
-- *Stopping early.* With `--fail-fast`, no case begins once the bus has reported a failing one, or
-  has heard that a parser ended in a way that fails its case. Without it, or if no case fails, the
-  search begins as many cases as it was asked for and waits for them all, unless the bus halts. That
-  the option reaches the search, the count of untried cases, and that the rest of the run is
-  unchanged are only tested.
+  and no other changes. That the report shows those counts is only tested.
+- *Stopping early.* With `--fail-fast`, no case begins once the fuzzer has heard that one failed.
+  Without it, or if no case fails, the search begins as many cases as it was asked for and waits for
+  them all, unless a signal or trouble halts it. That no case is skipped or repeated, that the
+  option reaches the search, the count of untried cases, and that the rest of the run is unchanged
+  are only tested.
 - *The audit.* It only passes if it noted no mistake and no parser that may still be running, and
   its claims equal its configurations plus its releases. A run only counts as passed or failed if
   the bus never halted, every finding's save succeeded and the audit passed, and it then fails
   exactly if it saved a finding. That the audit hears of each change and keeps it, and the exit
   codes, are only tested.
+
+Several of these rules share a gap. It's only tested that a parser's ending and standard error reach
+the right case or reproducer, and that each failing case is recorded once and becomes part of a
+finding. So it's tested, and not proved, that a parser which fails a case fails the run. If a parser
+can't be started, up to `--jobs` cases that ended just before it may go uncounted.
 
 Looking for processes that outlived a parser needs Linux with /proc. Elsewhere the fuzzer takes the
 standard library's word that a parser has ended. That soon gives up on a process that it can't kill,
@@ -164,5 +166,6 @@ If it reports an ordinary kill, the address may be reused, and the audit passes.
   that were reported as saved outlast a power loss.
 - A parser that writes a gigabyte isn't blocked, and one that never stops is timed out. Parsers are
   also read while others start or are slow to die. The fuzzer's memory was only measured by hand.
-- A reproducer that's called minimal has no byte, character, record or level of nesting to spare.
+- A fully shrunk reproducer has no byte, character, record or level of nesting to spare, except what
+  it needs to keep its case's label. So a crash's reproducer may keep a flaw that isn't its cause.
 - The labels agree with examples/parser.c on 5,000 descriptors.
