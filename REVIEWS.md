@@ -69,3 +69,66 @@ or a rebuild does that. This parser crashes on every case, and removes itself at
   paths; links as the folder, the parser, a .bin and a .log; `replay` of a pipe and of 200 MB.
 - `good` passed 100,000 cases, and a checker written from README.md's format counted as many valid
   descriptors in 10,000 as the fuzzer did.
+
+## 2027-01-07, at db565f0
+
+No new bug was seen. The code is as it was for the review above, whose bugs weren't tried again.
+`good` is as above.
+
+### For the owner to decide
+
+Nothing here is ruled out by SPEC.md or NOTES.md, but each could hurt a user. The worst is first.
+
+- **Some of the format's rules are hardly ever tried, so a parser that ignores them passes.** In
+  examples/parser.c, change `!is_in_place` to `kind < 1 || kind > 4`, so that any record may be
+  anywhere. That parser passed the default run for 47 of the seeds from 1 to 50. Five other parsers
+  each configured one kind of invalid descriptor, and each passed `--seed 1 --cases 50000`:
+
+  | The parser accepts | `replay` fails it on (hex) |
+  |-|-|
+  | an endpoint directly in the device | `0f0001010000000007000300000000` |
+  | a device inside another record | `10000101000000000800010000000000` |
+  | items in an endpoint | `180001010000000010000201000b00030100000004000400` |
+  | overlong UTF-8, other than a NUL | `0e0001010000000006000401c0af` |
+  | an endpoint or a string at depth 9 | seven nested functions around an endpoint |
+
+  One with all five flaws failed just 2 of 500,000 cases with `--seed 2`, first at case 333,470.
+  README.md calls such a run passed, and doesn't say which rules it barely tries.
+- **A time of day on the marked line spoils a crash that always repeats.** Make `good` print
+  `15:57:20 Assertion failed: name too long`, with the current time, and abort if a string has over
+  32 characters. The signature is `N:57:20 Assertion failed: …`, so it changes every second.
+  `--seed 1 --cases 10000` gave 12 findings for the one bug. None was shrunk, and each said that
+  "the failure didn't always repeat". That follows NOTES.md's steps, but README.md says that what
+  varies between runs is left out, and doesn't list this limit.
+- **Go's usual panic splits one bug into many findings.** Its line, `panic: runtime error: slice
+  bounds out of range [:40899] with capacity 499`, has a length after a colon. A Go parser that
+  slices by declared lengths without checking them got 186 findings from `--seed 1`, 140 of them for
+  one line of its code, in 91 s. With its source file's name as the `--marker`, it got 5.
+- **With many thousands of findings, Ctrl-C loses most of them, and the audit.** A parser that
+  quotes four bytes of the descriptor in an assertion was interrupted after 16,764 cases, nearly all
+  with their own signature. The run saved 6,845 findings, printed `stopped: the grace period after a
+  signal ran out`, and left a hidden `.saving~` file. NOTES.md allows the 15 seconds, but README.md
+  says that Ctrl-C saves what has been found and still runs the audit. With 2,895 findings, it did.
+- **README.md's `replay` command passes a failure that depends on the address.** With a parser that
+  only crashes at address 8, it prints `passed` and exits with 0 on the saved reproducer, since it
+  uses address 1. The note has the address, but only NOTES.md and `replay --help` give `--address`.
+- **Another program's orphan fails the audit of a correct parser.** `bash -c '(sleep 0.3; sleep 12
+  &) & exec busfuzz run --parser ./good --cases 5000'` stopped after 205 cases, with exit code 2,
+  four `AUDIT FAILED` lines, and the claim that a copy's process "couldn't be killed". A script that
+  starts a daemon and then execs the fuzzer could do that. NOTES.md allows it.
+
+### Also tried, with nothing found
+
+- Shrinking: the reproducers from 20,000 seeds with a parser that always fails, and from 22 parsers
+  with a planted bug. A separate checker found that each kept its label and had no byte, character,
+  record or level to spare, and that those for the planted bugs ended as their cases did.
+- Parsers in Rust and Python, and under UBSan, LeakSanitizer, valgrind and `timeout`. Parsers that
+  stop themselves, signal their group or their parent, close their streams, trace while they hang,
+  or write 800 KB at once and exit. Counts were right, and the last one's log matched `replay`'s.
+- What a parser inherits (signal masks, limits, variables and open files), and starting the fuzzer
+  with its streams closed, SIGCHLD ignored or every signal blocked. No zombies, open files or memory
+  built up, and 500,000 cases ran as fast as 20,000.
+- SIGINT and SIGTERM to the fuzzer's group at 240 random moments, SIGWINCH and SIGQUIT. SIGTERM to
+  the parsers as well was saved as a parser's crash once in 120 runs, which it then was.
+- Each way of spelling an option, repeated options, markers that look like options, and `--out`
+  folders that are deep, hidden or not UTF-8.
