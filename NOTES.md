@@ -2,10 +2,7 @@
 
 ## Open questions about the spec
 
-- With `--fail-fast`, should the cases that are still running when one fails be killed? They're left
-  to end, since rule 10 has a failing case counted whatever the order in which parsers end. So
-  shrinking may begin up to a `--timeout` later, and there may be several findings to shrink. If
-  they were killed, a run would be quicker, but a quick failure would hide an earlier case's hang.
+None.
 
 ## Rules that must always hold
 
@@ -65,6 +62,8 @@
 - A case is known to have failed once the fuzzer hears that its parser has ended, even if it's busy
   starting others. For a hang, that's when the kill has taken effect. `--fail-fast` doesn't resume
   the search if the failure turns out not to repeat.
+- With `--fail-fast`, the cases that are running when one fails aren't killed: they end and count.
+  So shrinking may begin up to a `--timeout` later, and there may be several findings to shrink.
 - With `--fail-fast`, the line that counts cases gives the untried ones if the search has a finding
   and tried fewer than `--cases`. They include any running cases that a signal or trouble then cut
   off, so the two numbers always add up to `--cases`.
