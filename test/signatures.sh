@@ -220,3 +220,20 @@ END
 expect 1 replay 1 --parser sh --marker "$(printf 'caf\351')" <<'END'
 FAILED: crashed with exit code 1: caf? N
 END
+
+# A time of day doesn't split a crash. The descriptor's size stands in for the seconds.
+begin
+cat > 1 <<'END'
+echo "15:57:$(wc -c) Assertion failed at p.c:33:7" >&2
+exit 3
+END
+expect 1 run --parser sh --addresses 1 --seed 1 --cases 2 <<'END'
+seed 1
+tried 2 cases, 0 of them valid
+FAILED: crashed with exit code 3: N:N:N Assertion failed at p.c:33:7
+  2 cases (0 valid), first case 1 at address 1, shrunk from 30 bytes to 9
+  findings/seed-1-case-1.bin
+1 finding
+addresses: 7 claimed = 0 configured + 7 released
+audit passed: 0 configured and 1 in the pool
+END
