@@ -84,3 +84,18 @@ test "any line is changed as the four steps say" (pieces: List<Piece>) {
 
   expect normalize(line).bytes == normalize_plainly(line)
 }
+
+test "when a crash happened doesn't change its signature, but where it happened does" (
+  moments: [u32; 2],
+  places: [(u8, u8); 2],
+) {
+  (before, after) = each(("", " "), ("[", "] "), ("2027-01-07T", "Z "), ("Jan 7 ", ".250: "))
+  signatures = List.filled_by(2, at => {
+    seconds = Int(moments[at])
+    time = [seconds / 3600 % 24, seconds / 60 % 60, seconds % 60].map(part => part.zero_pad(2))
+    (line, column) = places[at]
+    of("{before}{time.join(":")}{after}Assertion failed at p.c:{line}:{column}")
+  })
+
+  expect (signatures[0] == signatures[1]) == (places[0] == places[1])
+}
