@@ -43,7 +43,8 @@ None.
   the first line that contains it. Then, in this order: all that follows the line's first
   `stack-overflow` is dropped; spaces, tabs and carriage returns are trimmed from its ends; each
   byte that isn't printable ASCII becomes `?`; and each word (a longest run of ASCII letters, digits
-  and underscores) that begins with a digit becomes `N`, unless it directly follows `:` or `+`.
+  and underscores) that begins with a digit becomes `N`, unless it directly follows `:` or `+`. It
+  still does if it directly follows a colon that directly follows a word that became `N`.
 - An empty `--marker` is refused with exit code 2. A marker is matched byte for byte against the
   line as the parser wrote it, so one with a newline never matches. It may begin with a dash.
 - A finding with a signature says how many of its cases are valid, even if that's 0, and its note

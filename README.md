@@ -50,18 +50,19 @@ first line that has it:
 
     "Assertion "  "panicked at "  "SUMMARY: AddressSanitizer"  "runtime error: "  "SUMMARY: "
 
-What varies between runs is left out, so `(812) panicked at utf8.rs:7:12: 0x1f` becomes
-`(N) panicked at utf8.rs:7:12: N`. NOTES.md has the exact steps. Crashes with the same signature and
-the same signal or exit code are one finding. Other failures are grouped by how they ended and by
-what's wrong with the descriptor. `--marker TEXT`, on `run` and `replay`, replaces the markers. It
-may be repeated, and the order counts.
+Most numbers are left out, including a time of day, so `15:57:20 (812) panicked at utf8.rs:7:12`
+becomes `N:N:N (N) panicked at utf8.rs:7:12`. NOTES.md has the exact steps. Crashes with the same
+signature and the same signal or exit code are one finding. Other failures are grouped by how they
+ended and by what's wrong with the descriptor. `--marker TEXT`, on `run` and `replay`, replaces the
+markers. It may be repeated, and the order counts.
 
 A signature has its limits:
 
 - Bugs that crash in one common routine, such as memcpy, share a signature, unless
   `--marker ' in parse_'` picks the parser's own frame.
-- A line that quotes the descriptor splits one bug into many findings. Each is shrunk and saved, and
-  takes a few hundred KB of memory until the run ends, so choose a marker for another line.
+- Other text that varies still splits one bug into many findings, such as the `[:40899]` in Go's
+  panic for a slice, or a quote from the descriptor. Each is shrunk and saved, and takes a few
+  hundred KB of memory until the run ends, so choose a marker for another line.
 
 ## What a parser has to do
 

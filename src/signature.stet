@@ -38,13 +38,15 @@ fn normalize(line: [u8]) -> Text {
   end = if line.find_bytes(overflow) is some(at) { at + overflow.size } else { line.size }
   kept = line[..end].trim_chars(blanks)
 
-  var text = "", at = 0
+  var text = "", at = 0, number_end: Int? = none
   while at < kept.size {
     // A number after a colon or a plus is a place in the code, which tells two bugs apart.
-    is_place = at > 0 and kept[at - 1] is ':' | '+'
+    // But if that colon follows a number that was left out, the two are parts of a time of day.
+    is_place = at > 0 and (kept[at - 1] == '+' or (kept[at - 1] == ':' and number_end != at - 1))
     next = max(kept.skip(at, word_bytes), at + 1)
     if kept[at].is_digit() and not is_place {
       text.push('N')
+      number_end = next
     } else {
       for byte in kept[at..next] {
         text.push(if byte is ' '..='~' { byte } else { '?' })

@@ -39,6 +39,12 @@ test "each step changes only what it says" {
   expect signature_of([0x0c, 'x', 0x7f, 0xff, 0, 0x0b], [['x']]) == "?x????"
 }
 
+test "a number after a colon is only left out if the word before that colon was" {
+  expect of("2027-01-07T15:57:20.123+01:00 Assertion 3.c:12:5 x1:2 so.6+0x1f")
+    == "N-N-N:N:N.N+01:00 Assertion N.c:12:5 x1:2 so.N+0x1f"
+  expect of("Assertion 9::4 N:5 7:a:8 [:40] [5:3]") == "Assertion N::4 N:5 N:a:8 [:40] [N:N]"
+}
+
 // Takes the ticket's four steps one after another, a byte at a time.
 fn normalize_plainly(line: [u8]) -> List<u8> {
   var bytes = List<u8>()
@@ -53,13 +59,16 @@ fn normalize_plainly(line: [u8]) -> List<u8> {
   }
 
   var result = List<u8>(), before: u8 = ' ', is_in_number = false
+  var is_after_number_and_colon = false
   for byte in bytes {
-    if not is_in_word(byte) { is_in_number = false }
-    if byte.is_digit() and not is_in_word(before) and before != ':' and before != '+' {
+    is_free = not is_in_word(before) and before != ':' and before != '+'
+    if byte.is_digit() and (is_free or is_after_number_and_colon) {
       is_in_number = true
       result.push('N')
     }
 
+    is_after_number_and_colon = is_in_number and byte == ':'
+    if not is_in_word(byte) { is_in_number = false }
     if not is_in_number { result.push(byte) }
     before = byte
   }
