@@ -3,7 +3,7 @@ import cli
 import exec
 import io
 import sockets
-import system
+import system { Stdout }
 import ./audit { Audit }
 import ./bus { Setup, with_bus }
 import ./campaign { Conclusion }
@@ -118,6 +118,11 @@ fn perform(action: Action) -> Conclusion {
 }
 
 fn main() -> u8 {
+  // Whatever the command, it only passes or fails if no output was lost, down to the last line.
+  // A closed pipe ends the program by its signal, whatever the result.
+  claim if result != 2 { last Stdout.flush returned :done | :failed(:closed) }
+  claim after Console.print(_) returned _ { Stdout.flush called }
+
   action = cli.read<Action>("busfuzz") catch e { return cli.report(e) }
 
   // A signal cancels the work, which then needs time to kill its parsers and save its findings.
