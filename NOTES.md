@@ -92,6 +92,8 @@ None.
   or from the search if no case repeated. If the note or the log can't be saved, the other still is,
   and the run ends with exit code 2. That, or a kill between the saves, can leave an earlier note or
   log in place, if its .bin had been deleted.
+- If standard output can't be written, as on a full disk, a command still does all its work, and
+  then says so and ends with exit code 2. A closed pipe interrupts `run` or `replay` as SIGPIPE.
 - `run` discards the parser's standard output, and parsers write no core files. What a parser leaves
   running is killed when it exits.
 - `replay` passes the parser's standard error on as it reads it. So that isn't a terminal, and it

@@ -29,8 +29,9 @@ parser on a reproducer and see its output, or to get the descriptor that it was 
 
 `run --help` lists the options: `--seed`, `--cases`, `--jobs`, `--addresses`, `--timeout`, `--out`,
 `--fail-fast` and `--marker`. The exit code is 0 if the parser passed, 1 if it failed, and 2 if the
-fuzzer had trouble, such as a parser that can't be started. Ctrl-C saves what has been found, and
-still runs the audit. The parser can't be kept inside the `--out` folder or ./findings.
+fuzzer had trouble, such as a parser that can't be started or a full disk. Ctrl-C saves what has
+been found, and still runs the audit. The parser can't be kept inside the `--out` folder or
+./findings.
 
 ## Stopping at the first failure
 
@@ -132,6 +133,8 @@ anything, and its items, which fill the rest. Records nest at most 8 deep, count
   the bus never halted, every finding's save succeeded and the audit passed, and it then fails
   exactly if it saved a finding. That the audit hears of each change and keeps it, and the exit
   codes, are only tested.
+- *Lost output.* After its last line, the fuzzer asks whether any standard output was lost, and if
+  so its exit code is 2, unless the pipe was closed. The message is only tested.
 
 Several of these rules share a gap. It's only tested that a parser's ending and standard error reach
 the right case or reproducer, and that each failing case is recorded once and becomes part of a

@@ -117,17 +117,32 @@ fn perform(action: Action) -> Conclusion {
   }
 }
 
+// A print can't fail, so this is where a full disk shows. Returns the exit code to end with.
+fn finish_output(exit_code: u8) -> u8 {
+  match Stdout.flush() {
+    :done | :failed(:closed) => exit_code
+    :failed(cause) =>
+      io.report(Conclusion.trouble.exit_code, "busfuzz: can't write standard output: {cause}")
+  }
+}
+
 fn main() -> u8 {
   // Whatever the command, it only passes or fails if no output was lost, down to the last line.
   // A closed pipe ends the program by its signal, whatever the result.
   claim if result != 2 { last Stdout.flush returned :done | :failed(:closed) }
   claim after Console.print(_) returned _ { Stdout.flush called }
 
-  action = cli.read<Action>("busfuzz") catch e { return cli.report(e) }
+  action = cli.read<Action>("busfuzz", prints_help: false) catch e {
+    return finish_output(cli.report(e))
+  }
 
   // A signal cancels the work, which then needs time to kill its parsers and save its findings.
   (exit_code, received) = sockets.until_signal([:int, :term, :hup], 15s, () => {
-    (perform(action).exit_code) catch e { io.report(Conclusion.trouble.exit_code, "busfuzz: {e}") }
+    code = (perform(action).exit_code) catch e {
+      io.report(Conclusion.trouble.exit_code, "busfuzz: {e}")
+    }
+
+    finish_output(code)
   })
 
   if received is some(signal) { Signals.exit_with_signal(signal) }
