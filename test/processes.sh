@@ -52,3 +52,17 @@ wait "$fuzzer" || code=$?
 [ "$code" = 143 ]
 grep -qx "addresses: 4 claimed = 0 configured + 4 released" out
 expect_nothing_shared_or_left
+
+# The parser disappears while the bus is being filled, as in a rebuild. The copies that had crashed
+# by then are counted and saved. That's about 63, but on a busy machine some may still be running.
+printf '#!/bin/sh\n[ $1 = 63 ] && rm p\nexit 3\n' > p
+chmod +x p
+code=0
+"$PROGRAM" run --parser ./p --seed 1 -j 127 --addresses 127 --timeout 60s -o rebuilt > out 2> err ||
+  code=$?
+[ "$code" = 2 ]
+grep -qx "busfuzz: can't run the parser: no such file or folder" err
+tried=$(sed -n 's/^tried \([0-9]*\) case.*/\1/p' out)
+[ "$tried" -ge 32 ] || { cat out; exit 1; }
+[ "$(awk '/^  [0-9]+ case/ { sum += $1 } END { print sum }' out)" = "$tried" ]
+[ "$(ls rebuilt/*.bin | wc -l)" -eq "$(grep -c "^FAILED" out)" ]
