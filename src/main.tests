@@ -812,6 +812,57 @@ test "a parser that can't be killed is trouble, and what was found is still save
   })
 }
 
+type Trouble = cannot_start | cannot_kill | survivor | cannot_look | signal
+
+type Halves = Int where 0 <= it <= 4
+
+test "whatever stops a run, each crash that had ended is counted and saved" (
+  delays: [Halves; 5],
+  trouble: Trouble,
+) with scenarios {
+  with_tool(() => {
+    // The parsers at the first addresses crash, each with its own delay and code. Two more hang.
+    for at, delay in delays {
+      steps: List<exec.ScriptStep> = if delay == 0 { [] } else { [:sleep(500ms * delay)] }
+      Exec.register_once("doomed", exec.Script { steps, code: at + 1 }, ["{at + 1}"])
+    }
+
+    Exec.register("doomed", exec.Script { steps: [:sleep(1h)] })
+    jobs = delays.size + 2
+    if trouble is :cannot_start {
+      Exec.register("doomed", exec.Script { runnable: false }, ["{jobs}"])
+    }
+
+    process = start_command("run --parser doomed --seed 1 --cases {jobs} -j {jobs} --timeout 3s")
+
+    // The fuzzer is stopped meanwhile, so that it meets the trouble and some crashes all at once.
+    _ = tasks.sleep(700ms)
+    process.signal(:stop)
+    _ = tasks.sleep(1s)
+    match trouble {
+      :cannot_start => {}
+      :cannot_kill => lose_kills(2)
+      :survivor => Exec.orphans.push(exec.Orphan { pid: 999, is_running: true })
+      :cannot_look => Exec.adopted.answer_next(:failed(:other))
+      :signal => process.signal(:term)
+    }
+
+    process.signal(:cont)
+    expect process.wait_for_exit(1m) == if trouble is :signal { 143 } else { 2 }
+
+    output = process.stdout()
+    for code in 1..=delays.size {
+      has_crashed = Exec.wait.calls.any(call => call.result == :exited(code))
+      expect output.count("FAILED: crashed with exit code {code} ")
+        == if has_crashed { 1 } else { 0 }
+    }
+
+    expect output.count("  1 case, ") == failures_in(output).size
+    expect saved_files(output).size == failures_in(output).size
+    expect saved_files(output).all(file => read_file_bytes(file) is not none)
+  })
+}
+
 test "a run that can't look for survivors fails its audit" with scenarios {
   with_tool(() => {
     Exec.adopted.answer_next(:ok([]))
