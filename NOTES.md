@@ -21,7 +21,8 @@ None.
 8. The audit never passes while a parser may still be running.
 9. A log is what the parser wrote on exactly the reproducer beside it, with nothing from any other
    attach.
-10. Every failing case is counted in exactly one finding, whatever the order in which parsers end.
+10. Every failure that has ended is counted in exactly one finding, whatever the order in which
+    parsers end, and even if trouble or a signal stops the run.
 11. However much a parser writes in a run, it's never blocked, it's still timed out, and the
     fuzzer's memory doesn't grow with it.
 12. With `--fail-fast`, no new case begins once one is known to have failed.
@@ -100,7 +101,12 @@ None.
   may show a little later than standard output. If whatever reads it stalls, `replay` waits for that
   reader, and so do the parser, its timeout and any signal.
 - A parser that can't be started or killed, or that waits for the terminal, ends the run with exit
-  code 2, and isn't a finding. So does a process that it started and that can't be killed.
+  code 2, and isn't a finding. A process that it started and that can't be killed ends the run too,
+  but its case counts.
+- When trouble or a signal stops the search, the cases that have ended, or that end within 50 ms,
+  are counted, and the rest are killed. If such a case's address hadn't been given up yet, it's
+  released, whatever its parser answered. Once the fuzzer has noticed a signal, a parser that died
+  by SIGHUP, SIGINT or SIGTERM is taken to be cut off, since it may have been sent the same one.
 - While a parser's process is slow to die, no address is given up and no attach begins, and after 10
   seconds the run stops. Any process that's orphaned below the fuzzer after the run has begun counts
   as a parser's.

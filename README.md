@@ -138,8 +138,8 @@ anything, and its items, which fill the rest. Records nest at most 8 deep, count
 
 Several of these rules share a gap. It's only tested that a parser's ending and standard error reach
 the right case or reproducer, and that each failing case is recorded once and becomes part of a
-finding. So it's tested, and not proved, that a parser which fails a case fails the run. If a parser
-can't be started, up to `--jobs` cases that ended just before it may go uncounted.
+finding. So it's tested, and not proved, that a parser which fails a case fails the run, and that the
+cases which had ended still count if trouble or a signal stops it.
 
 Looking for processes that outlived a parser needs Linux with /proc. Elsewhere the fuzzer takes the
 standard library's word that a parser has ended. That soon gives up on a process that it can't kill,

@@ -43,7 +43,7 @@ pub Halt is Shown {
   }
 }
 
-type Attach { tag: Int, lease: Lease, log: List<u8> = [] }
+type Attach { tag: Int, lease: Lease, log: List<u8> = [], pid: Int? = none }
 
 // A parser has been reported to have ended, but its attach still holds the address.
 data Exit { address: Address, run: exec.RunResult }
@@ -57,6 +57,8 @@ pub type Bus {
   // A parser only gets its descriptor in `listen`, so its time mustn't begin to run before then.
   untimed: List<Address> = [],
   exits: List<Exit> = [],
+  // These were settled by the `wait` that halted the bus, so it couldn't return them.
+  unreported: List<Ended> = [],
   // The standard library killed the parsers at these addresses, but never saw them end. That only
   // matters without a watch, which would see whether they have ended since.
   stuck: Set<Address> = Set(),
@@ -197,6 +199,7 @@ pub fn Bus.attach(edit self, tag: Int, address: Address, descriptor: [u8]) {
   // Starts take most of a run's time. A parser that waited for them on a full pipe could seem hung.
   setup = copy @setup
   (_, started) = tasks.race(() => @listen_until_canceled(), () => start_parser(setup, address))
+  if started is :started(child) { @attaches[address].pid = Exec.pid(child) }
   if not @parsers.add(address, started) { panic("an address has two parsers") }
 
   // A parser that didn't start has no input, and `wait` reports that.
@@ -220,7 +223,8 @@ fn start_parser(setup: Setup, address: Address) -> exec.StartResult {
   exec.start("{setup.parser.setting()} {address}", options)
 }
 
-// Waits for parsers to end, and configures or releases their addresses.
+// Waits for parsers to end, and configures or releases their addresses. If this halts the bus,
+// `last_endings` has those that had ended.
 pub fn Bus.wait(edit self) -> List<Ended> {
   require not @is_idle()
 
@@ -249,6 +253,9 @@ pub fn Bus.wait(edit self) -> List<Ended> {
 
   // No attach ends without the caller hearing of it, so no case goes unjudged.
   claim if succeeds { result.size == Bus.settle.calls.size }
+  claim if fails {
+    @unreported.size == (old @unreported).size + Bus.settle.calls.size
+  }
 
   // If a parser can't be killed or run, the bus halts.
   claim if succeeds { (old @exits).all(exit => is_gone(exit.run)) }
@@ -271,11 +278,45 @@ pub fn Bus.wait(edit self) -> List<Ended> {
   @wait_for_survivors()
 
   exits = replace(edit @exits, [])
-  var ended = List<Ended>()
+  var ended = List<Ended>(), halt: Halt? = none
   for at, exit in exits {
-    invariant exits[..at].all(earlier => is_gone(earlier.run))
+    invariant halt is not none or exits[..at].all(earlier => is_gone(earlier.run))
 
-    ended.push(@settle(exit.address, outcome_of(exit.run)))
+    outcome = outcome_of(exit.run) catch reason {
+      if halt is none { halt = reason }
+      continue
+    }
+
+    ended.push(@settle(exit.address, outcome))
+  }
+
+  if halt is some(reason) {
+    @unreported.append(ended)
+    fail reason
+  }
+
+  ended
+}
+
+// Returns the attaches whose parsers had ended when the bus halted, and that no `wait` returned.
+// Any that still hold an address keep it until the bus shuts down.
+pub fn Bus.last_endings(edit self) -> List<Ended> {
+  // The news that a parser has ended takes a moment to arrive.
+  tasks.uncanceled(poll_interval, () => @listen_until_canceled())
+
+  var ended = replace(edit @unreported, [])
+  for Exit { address, run } in replace(edit @exits, []) {
+    outcome = outcome_of(run) catch _ { continue }
+    attach = @attaches[address]
+
+    // The SIGHUP, SIGINT or SIGTERM that interrupted the fuzzer may have been sent to a parser too.
+    if tasks.is_canceled() and outcome is :killed(1 | 2 | 15) { continue }
+
+    // A parser that outlived its kill is reported like one that didn't, but it hasn't ended.
+    if outcome is :hung and attach.pid is some(pid) and @watch.sees(pid) { continue }
+
+    response = Response.new(outcome, attach.log, @setup.markers)
+    ended.push(Ended { tag: attach.tag, address, response })
   }
 
   ended
@@ -342,7 +383,7 @@ fn Bus.settle(edit self, address: Address, outcome: Outcome) -> Ended {
     @attaches.has(other) == (other != address and (old @attaches).has(other))
   }
 
-  Attach { tag, lease, log } =
+  Attach { tag, lease, log, pid: _ } =
     @attaches.swap_remove(address) else panic("each parser has an attach")
   if outcome is :configured { @pool.configure(take lease) } else { @pool.release(take lease) }
   Ended { tag, address, response: Response.new(outcome, log, @setup.markers) }

@@ -351,3 +351,43 @@ test "a start that fails halts the next wait, even if another parser has already
     expect bus.wait() fails :cannot_run(_)
   })
 }
+
+test "a wait that halts still settles the parsers that are gone, and hands each over once" {
+  with_bus(setup(4, 4), (edit bus) => {
+    for address in [1, 3] { bus.attach(address, address, "descriptor".bytes) }
+    tasks.limit_waits(4s, () => bus.listen_until_canceled())
+    Exec.spawn.answer_next(:not_runnable)
+    bus.attach(2, 2, "descriptor".bytes)
+    expect bus.wait() fails :cannot_run(_)
+    expect Ledger.configurations == 1 and Ledger.releases == 1
+
+    ended = bus.last_endings().sorted_by(each => each.tag)
+    expect ended.map(each => (each.tag, each.response.outcome))
+      == [(1, :configured), (3, :exited(1))]
+    expect bus.last_endings().is_empty()
+  })
+}
+
+test "after a halt, a hang counts unless its own parser has outlived the kill" {
+  is_own = each(false, true)
+  with_bus(setup(4, 4), (edit bus) => {
+    bus.attach(4, 4, "descriptor".bytes)
+    own = bus.attaches[4].pid else panic("it has started")
+    Exec.orphans.push(exec.Orphan { pid: if is_own { own } else { own + 1 }, is_running: true })
+    expect bus.wait() fails :cannot_run(_)
+    expect bus.last_endings().map(each => each.response.outcome is :hung)
+      == if is_own { List<Bool>() } else { [true] }
+  })
+}
+
+test "a parser that may have died by the signal that interrupted the fuzzer is only cut off" {
+  (signal, is_interrupted) = (each(1, 2, 6, 11, 15), each(false, true))
+  with_bus(setup(4, 4), (edit bus) => {
+    bus.attach(3, 3, "descriptor".bytes)
+    _ = tasks.sleep(2s)
+    Exec.wait.answer_next(:killed(signal))
+    ended = tasks.limit_waits(if is_interrupted { 0s } else { forever }, () => bus.last_endings())
+    expect ended.size == if is_interrupted and signal is 1 | 2 | 15 { 0 } else { 1 }
+    expect ended.all(each => each.response.outcome == :killed(signal))
+  })
+}

@@ -1,5 +1,5 @@
 // Tries a seed's cases on the parser, and keeps the first few cases for each way in which it fails.
-import ./bus { Bus, Pending }
+import ./bus { Bus, Ended, Pending }
 import ./generator { Case, generate }
 import ./pool { Address }
 import ./verdict { Outcome, Response, Verdict }
@@ -35,7 +35,7 @@ pub fn Search.new(seed: u64, fail_fast: Bool = false) -> Search { Search { seed,
 pub fn Search.has_stopped(self) -> Bool { @fail_fast and not @by_verdict.is_empty() }
 
 // Tries the cases from 1 to `last`. If a failure ends the search, the cases that are running still
-// end and count. If the bus halts, what was found until then is kept.
+// end and count. If the bus halts, every case that had ended by then still counts.
 pub fn Search.run(edit self, edit bus: Bus, last: Int) {
   // The parser gets exactly the descriptor that the seed and the case's number name.
   claim before Bus.attach(_, number, _, descriptor) {
@@ -71,17 +71,25 @@ pub fn Search.run(edit self, edit bus: Bus, last: Int) {
       @running[started] = case
     }
 
-    spec had_stopped = @has_stopped()
-    attaches = bus.wait()
-    for at, ended in attaches {
-      invariant @has_stopped()
-        == (had_stopped
-          or (@fail_fast
-            and not attaches[..at].all(each => passes(@seed, each.tag, each.response.outcome))))
-
-      case = @running.swap_remove(ended.tag) else panic("each attach has a case")
-      @record(Sighting { case, address: ended.address, response: ended.response })
+    attaches = bus.wait() catch halt {
+      @record_all(bus.last_endings())
+      fail halt
     }
+
+    @record_all(attaches)
+  }
+}
+
+fn Search.record_all(edit self, attaches: [Ended]) {
+  claim @has_stopped()
+    == ((old self).has_stopped() or (@fail_fast and not all_pass(@seed, attaches)))
+
+  for at, ended in attaches {
+    invariant @has_stopped()
+      == ((old self).has_stopped() or (@fail_fast and not all_pass(@seed, attaches[..at])))
+
+    case = @running.swap_remove(ended.tag) else panic("each attach has a case")
+    @record(Sighting { case, address: ended.address, response: ended.response })
   }
 }
 
@@ -91,10 +99,13 @@ spec fn passes(seed: u64, number: Int, outcome: Outcome) -> Bool {
       == if generate(seed, number).label is :valid { Outcome.configured } else { Outcome.rejected }
 }
 
+spec fn all_pass(seed: u64, attaches: [Ended]) -> Bool {
+  every ended in attaches { passes(seed, ended.tag, ended.response.outcome) }
+}
+
 spec fn have_all_passed(seed: u64) -> Bool {
-  every Bus.wait(_) returned attaches {
-    every ended in attaches { passes(seed, ended.tag, ended.response.outcome) }
-  }
+  (every Bus.wait(_) returned attaches { all_pass(seed, attaches) })
+    and every Bus.last_endings(_) returned attaches { all_pass(seed, attaches) }
 }
 
 // Filling the bus takes a while, so it may hear of a failure long before the search records it.

@@ -43,6 +43,11 @@ pub fn Watch.may_have_survivors(self) -> Bool {
   running.any(pid => not inherited.has(pid))
 }
 
+// Whether this process is seen to be running though it was reported to have ended.
+pub fn Watch.sees(self, pid: Int) -> Bool {
+  self is :watching(_) and (orphans().has(pid) catch _ { false })
+}
+
 fn orphans() -> List<Int> {
   match Exec.adopted() {
     :ok(running) => running

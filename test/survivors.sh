@@ -63,6 +63,7 @@ expect_audit_fails_for() {
 fuzz 'echo $$ > pid; exec sleep 100' 60
 [ "$code" = 2 ]
 grep -q "couldn't be killed" err
+grep -qx "0 findings" out
 grep -qx "addresses: 1 claimed = 0 configured + 1 released" out
 expect_audit_fails_for 1
 
@@ -70,6 +71,7 @@ expect_audit_fails_for 1
 fuzz 'sleep 100 & echo $! > pid; until [ -e held ] || [ -e refused ]; do sleep 0.05; done' 60
 [ "$code" = 2 ]
 grep -q "process $(cat pid), .* couldn't be killed" err
+grep -q "^tried 1 case," out
 expect_audit_fails_for 1
 
 # One that's only slow to die is waited for, and the run goes on.
