@@ -391,3 +391,10 @@ test "a parser that may have died by the signal that interrupted the fuzzer is o
     expect ended.all(each => each.response.outcome == :killed(signal))
   })
 }
+
+test "a look for survivors that a suspension has made late is made again" {
+  // The first look is made as the bus begins, and the last as it shuts down.
+  for _ in 0..each(0..3) { Exec.adopted.answer_next(:ok([])) }
+  for _ in 0..each(1, 3) { Exec.adopted.answer_next(:failed(:busy)) }
+  expect attach_many(1).size == 1 and Ledger.problems().is_empty()
+}
