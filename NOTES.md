@@ -27,6 +27,8 @@ None.
     fuzzer's memory doesn't grow with it.
 12. With `--fail-fast`, no new case begins once one is known to have failed.
 13. If no case fails, `--fail-fast` changes nothing: every case is tried, and the run passes.
+14. Suspending the fuzzer never makes a correct parser fail, or ends the run. A real hang is still
+    timed out.
 
 ## Other rules that a user would notice
 
@@ -73,6 +75,12 @@ None.
   address is free. `replay` uses address 1 unless it's given `--address`.
 - A parser gets at least `--timeout`. If it has ended by the time a busy fuzzer looks, it counts by
   how it ended, so a very short timeout isn't exact.
+- The timeout, and the 10 seconds for a process to die, only count the time for which the fuzzer is
+  running. It looks at the clock every 10 ms, and takes a gap of over 20 ms for a suspension, which
+  doesn't count. Each further gap in a row counts as 20 ms. So on an overloaded machine a parser may
+  get longer than `--timeout`. The parsers themselves aren't suspended.
+- If a long suspension makes a parser's start time out, that copy is killed before it has been sent
+  anything, and another is started at its address.
 - Each running parser takes up to four open files, so `-j 127` needs a limit above 520.
 - Shrinking attaches count in the audit, so it shows more claims than there were cases.
 - Shrinking has no time limit, and each attempt that hangs costs a whole `--timeout`.

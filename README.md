@@ -33,6 +33,11 @@ fuzzer had trouble, such as a parser that can't be started or a full disk. Ctrl-
 been found, and still runs the audit. The parser can't be kept inside the `--out` folder or
 ./findings.
 
+You can suspend a run or a replay, with Ctrl-Z or SIGSTOP, and that time doesn't count toward
+`--timeout`. Send SIGSTOP to the fuzzer alone. Sent to its whole process group, it can on rare
+occasions stop a child that's just leaving the group, and the fuzzer then waits until that child
+gets a SIGCONT of its own.
+
 ## Stopping at the first failure
 
 With `run --fail-fast`, no new case begins once one is known to have failed, even if that failure
@@ -109,7 +114,7 @@ anything, and its items, which fill the rest. Records nest at most 8 deep, count
   remaining address to the audit before releasing it. That the look finds every such process is only
   tested.
 - *Outcomes.* A parser's reported ending is read as the table above says. The timeout itself is only
-  tested, and suspending the fuzzer, as with Ctrl-Z, can make a correct parser count as hung.
+  tested.
 - *Reproducers.* However far shrinking got, the parser was reported to fail on the saved reproducer
   in the same way as on its case: the same ending, and the same signature or likewise none.
   Shrinking keeps the case's label, and ends with one more run on the result. If that doesn't fail
@@ -170,6 +175,8 @@ If it reports an ordinary kill, the address may be reused, and the audit passes.
   that were reported as saved outlast a power loss.
 - A parser that writes a gigabyte isn't blocked, and one that never stops is timed out. Parsers are
   also read while others start or are slow to die. The fuzzer's memory was only measured by hand.
+- Suspending the fuzzer changes no result. That's simulated at drawn moments, for up to 10 hours,
+  and tested with real processes for a few seconds.
 - A fully shrunk reproducer has no byte, character, record or level of nesting to spare, except what
   it needs to keep its case's label. So a crash's reproducer may keep a flaw that isn't its cause.
 - The labels agree with examples/parser.c on 5,000 descriptors.

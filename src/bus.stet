@@ -6,13 +6,15 @@ import exec { Exec }
 import tasks
 import unix { Stderr }
 import ./pool { Address, Lease, Ledger, Pool }
+import ./stopwatch { Stopwatch, tick_interval, was_mostly_suspended }
 import ./survivors { Watch }
 import ./verdict { Outcome, Response }
 
 // How much is kept from the end of a parser's standard error.
 const max_log_bytes = 65_536
 
-// How long a process may outlive its parser, and how often the bus looks whether it's gone.
+// How long a process may outlive its kill or its parser, and how often the bus looks whether it's
+// gone.
 const patience = 10s
 const poll_interval = 50ms
 
@@ -43,6 +45,8 @@ pub Halt is Shown {
   }
 }
 
+const unkillable = Halt.cannot_run("a copy that hung couldn't be killed")
+
 type Attach { tag: Int, lease: Lease, log: List<u8> = [], pid: Int? = none }
 
 // A parser has been reported to have ended, but its attach still holds the address.
@@ -54,14 +58,15 @@ pub type Bus {
   parsers: Children<Address>,
   watch: Watch,
   attaches: Map<Address, Attach>,
+  // Every time limit goes by this, and none is left to the standard library's clock.
+  stopwatch: Stopwatch,
+  // When each parser that hasn't been reported to have ended is, or was, to be killed.
+  deadlines: Map<Address, Duration> = Map(),
   // A parser only gets its descriptor in `listen`, so its time mustn't begin to run before then.
   untimed: List<Address> = [],
   exits: List<Exit> = [],
   // These were settled by the `wait` that halted the bus, so it couldn't return them.
   unreported: List<Ended> = [],
-  // The standard library killed the parsers at these addresses, but never saw them end. That only
-  // matters without a watch, which would see whether they have ended since.
-  stuck: Set<Address> = Set(),
 }
   // Whoever attaches, no more than `jobs` parsers run at once.
   claim @attaches.is_empty() or @attaches.size <= @setup.jobs
@@ -80,6 +85,7 @@ pub fn with_bus(setup: Setup, work: fn(edit Bus) fails Halt) {
     parsers: Children.new(0),
     watch: Watch.begin(),
     attaches: Map(),
+    stopwatch: Stopwatch.new(Clock.monotonic()),
   }
 
   work(edit bus) catch halt {
@@ -99,37 +105,40 @@ fn Bus.shut_down(take self) {
     last Watch.may_have_survivors returned false or Ledger.abandoned(lease.address) called
   }
 
-  @stop_parsers()
+  // These only matter without a watch, which would see whether they have ended since.
+  stuck = @stop_parsers()
 
   // An orphan doesn't say which parser it came from, so it puts every address in doubt.
   is_in_doubt = @watch.may_have_survivors()
   for _, attach in take @attaches {
     address = attach.lease.address
-    if is_in_doubt or (@watch is :unsupported and @stuck.has(address)) { Ledger.abandoned(address) }
+    if is_in_doubt or (@watch is :unsupported and stuck.has(address)) { Ledger.abandoned(address) }
     @pool.release(take attach.lease)
   }
 }
 
-// Unlike `Children.stop_all`, this learns which parsers weren't seen to end.
-fn Bus.stop_parsers(edit self) {
+// Unlike `Children.stop_all`, this returns the addresses whose parsers weren't seen to end.
+fn Bus.stop_parsers(edit self) -> List<Address> {
   claim before Children<Address>.stop(_, address) { (old @attaches).has(address) }
   claim Children.stop.calls.size == @attaches.size
-  claim last Children.is_empty returned true
+  claim (last Children.is_empty returned true)
+    or @stopwatch.elapsed >= (old @stopwatch).elapsed + patience
 
   for address, _ in @attaches { @parsers.stop(address) }
-  while not @parsers.is_empty() {
-    tasks.uncanceled(forever, () => @parsers.wait())
-    while @next_event() is not none {}
+  deadline = @stopwatch.elapsed + patience
+  while not @parsers.is_empty() and @stopwatch.elapsed < deadline {
+    tasks.uncanceled(forever, () => @listen())
   }
+
+  // Once they're dropped, those that are left are the watch's to find.
+  parsers = replace(edit @parsers, Children.new(0))
+  @attaches.keys().filter(address => parsers.has(address))
 }
 
 fn Bus.next_event(edit self) -> children.Event<Address>? {
   event = @parsers.next()
   if event is some(:error(address, bytes)) { @hear(address, bytes) }
-  if event is some(:exited(address, run)) and run.stop_result is some(:timed_out) {
-    @stuck.add(address)
-  }
-
+  if event is some(:exited(address, _)) { _ = @deadlines.swap_remove(address) }
   event
 }
 
@@ -196,16 +205,43 @@ pub fn Bus.attach(edit self, tag: Int, address: Address, descriptor: [u8]) {
     panic("an address has two leases")
   }
 
-  // Starts take most of a run's time. A parser that waited for them on a full pipe could seem hung.
-  setup = copy @setup
-  (_, started) = tasks.race(() => @listen_until_canceled(), () => start_parser(setup, address))
+  started = @start(address)
   if started is :started(child) { @attaches[address].pid = Exec.pid(child) }
-  if not @parsers.add(address, started) { panic("an address has two parsers") }
+  stop = exec.StopOptions { after_kill: forever }
+  if not @parsers.add(address, started, stop: stop) { panic("an address has two parsers") }
 
   // A parser that didn't start has no input, and `wait` reports that.
   if @parsers.send(address, descriptor) is :full { panic("a new parser has nothing queued") }
   @parsers.close(address)
   @untimed.push(address)
+}
+
+// Starts a parser. If a suspension makes that time out, the parser is killed, so this starts
+// another.
+fn Bus.start(edit self, address: Address) -> exec.StartResult {
+  claim before start_parser(_, at) { at == address }
+  claim has_all_news(@exits, old @exits)
+
+  // Two parsers never run at this address at once.
+  claim before start_parser(_, _) {
+    after start_parser returned _ { Bus.wait_for_survivors returned _ }
+  }
+
+  setup = copy @setup
+  loop {
+    (began, earlier) = (Clock.monotonic(), @stopwatch.elapsed)
+
+    // Starts take most of a run's time. A parser that waited for them on a full pipe could seem
+    // hung.
+    (_, started) = tasks.race(() => @listen_until_canceled(), () => start_parser(setup, address))
+    if not (started is :failed(:busy)
+        and was_mostly_suspended(began, @stopwatch.elapsed - earlier)) {
+      return started
+    }
+
+    // The failed start will halt the next `wait`.
+    @wait_for_survivors() catch _ { return started }
+  }
 }
 
 fn start_parser(setup: Setup, address: Address) -> exec.StartResult {
@@ -258,7 +294,10 @@ pub fn Bus.wait(edit self) -> List<Ended> {
   }
 
   // If a parser can't be killed or run, the bus halts.
-  claim if succeeds { (old @exits).all(exit => is_gone(exit.run)) }
+  claim if succeeds {
+    not @has_stuck_parser() and (old @exits).all(exit => is_gone(exit.run))
+  }
+
   claim if succeeds {
     every Children<Address>.next(_) returned event {
       if event is some(:exited(_, run)) { is_gone(run) }
@@ -267,7 +306,7 @@ pub fn Bus.wait(edit self) -> List<Ended> {
 
   // An exit that was heard during an attach mustn't hide newer news, such as a start that failed.
   if not @exits.is_empty() { tasks.limit_waits(0s, () => @listen()) }
-  while @exits.is_empty() and not tasks.is_canceled() {
+  while @exits.is_empty() and not @has_stuck_parser() and not tasks.is_canceled() {
     invariant has_all_news(@exits, old @exits)
 
     @listen()
@@ -276,6 +315,7 @@ pub fn Bus.wait(edit self) -> List<Ended> {
   if tasks.is_canceled() { fail Halt.interrupted }
 
   @wait_for_survivors()
+  if @has_stuck_parser() { fail unkillable }
 
   exits = replace(edit @exits, [])
   var ended = List<Ended>(), halt: Halt? = none
@@ -296,6 +336,10 @@ pub fn Bus.wait(edit self) -> List<Ended> {
   }
 
   ended
+}
+
+fn Bus.has_stuck_parser(self) -> Bool {
+  @deadlines.any((_, deadline) => @stopwatch.elapsed >= deadline + patience)
 }
 
 // Returns the attaches whose parsers had ended when the bus halted, and that no `wait` returned.
@@ -326,9 +370,9 @@ pub fn Bus.last_endings(edit self) -> List<Ended> {
 fn Bus.wait_for_survivors(edit self) {
   claim has_all_news(@exits, old @exits)
 
-  deadline = Clock.monotonic() + patience
+  deadline = @stopwatch.elapsed + patience
   while @watch.find_survivor() is some(survivor) {
-    if Clock.monotonic() >= deadline {
+    if @stopwatch.elapsed >= deadline {
       fail Halt.cannot_run("process {survivor}, of a copy that has ended, couldn't be killed")
     }
 
@@ -337,15 +381,31 @@ fn Bus.wait_for_survivors(edit self) {
   }
 }
 
-// Waits for the parsers to write or to end, and adds those that have ended to `exits`.
+// Waits a moment for the parsers to write or to end, and adds those that have ended to `exits`.
 fn Bus.listen(edit self) {
   claim has_all_news(@exits, old @exits)
 
-  while @untimed.pop() is some(address) { @parsers.set_time_limit(address, @setup.timeout) }
-  @parsers.wait()
+  pause = @keep_time()
+  tasks.limit_waits(pause, () => @parsers.wait())
   while @next_event() is some(event) {
     if event is :exited(address, run) { @exits.push(Exit { address, run }) }
   }
+}
+
+// Has the parsers killed whose time has just run out, and returns how soon to do so again.
+fn Bus.keep_time(edit self) -> Duration {
+  earlier = @stopwatch.elapsed
+  @stopwatch.tick(Clock.monotonic())
+  now = @stopwatch.elapsed
+  while @untimed.pop() is some(address) { @deadlines[address] = now + @setup.timeout }
+
+  var pause = tick_interval
+  for address, deadline in @deadlines {
+    if earlier < deadline <= now { @parsers.set_time_limit(address, 0s) }
+    if deadline > now { pause = min(pause, deadline - now) }
+  }
+
+  pause
 }
 
 fn Bus.listen_until_canceled(edit self) {
@@ -414,8 +474,7 @@ fn outcome_of(run: exec.RunResult) -> Outcome {
     :exited(code) => Outcome.of_exit_code(code)
     :killed(signal) => :killed(signal)
     // Its address can't safely go to another attach, so there must be no more of them.
-    :timed_out if run.stop_result is some(:timed_out) =>
-      fail Halt.cannot_run("a copy that hung couldn't be killed")
+    :timed_out if run.stop_result is some(:timed_out) => fail unkillable
     :timed_out => :hung
     :canceled => fail Halt.interrupted
     :not_runnable => fail Halt.cannot_run("it isn't a program")

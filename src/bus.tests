@@ -209,7 +209,7 @@ test "however the bus halts, the audit only passes if no process is seen to be l
       match last_look {
         :finds_none => {}
         :finds_one => Exec.orphans.push(exec.Orphan { pid: 999, is_running: true })
-        :breaks => Exec.adopted.answer_next(:failed(:busy))
+        :breaks => Exec.adopted.answer_next(:failed(:other))
       }
 
       fail halt
@@ -252,7 +252,7 @@ test "the bus halts if it can't tell whether a process outlived its parser" {
     Exec.adopt_orphans.answer_next(:failed(:denied))
   } else {
     Exec.adopted.answer_next(:ok([]))
-    Exec.adopted.answer_next(:failed(:busy))
+    Exec.adopted.answer_next(:failed(:other))
   }
 
   expect attach_many(4) fails :cannot_run(_)
@@ -397,4 +397,10 @@ test "a look for survivors that a suspension has made late is made again" {
   for _ in 0..each(0..3) { Exec.adopted.answer_next(:ok([])) }
   for _ in 0..each(1, 3) { Exec.adopted.answer_next(:failed(:busy)) }
   expect attach_many(1).size == 1 and Ledger.problems().is_empty()
+}
+
+test "a start that times out with no suspension isn't tried again" {
+  Exec.spawn.answer_next(each(:timed_out, :failed(:busy)))
+  expect attach_many(1) fails :cannot_run(_)
+  expect Exec.spawn.calls.size == 1
 }

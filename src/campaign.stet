@@ -6,6 +6,7 @@ import ./bus { Bus, Halt, Setup, with_bus }
 import ./findings { Finding, shrink_all }
 import ./pool { Address, Ledger }
 import ./search { Search }
+import ./stopwatch { despite_suspension }
 
 // `trouble` means that the run wasn't whole, whatever it found.
 pub table Conclusion | exit_code: u8 {
@@ -26,7 +27,7 @@ pub fn run(setup: Setup, seed: u64, cases: Int, fail_fast: Bool, folder: Path) -
   claim if succeeds and result is not :trouble { (result is :failed) == (Finding.save called) }
 
   // A folder that can't be made should stop the run before it has any findings to lose.
-  io.make_folders(folder)
+  despite_suspension(() => io.make_folders(folder))
   Console.print("seed {seed}")
 
   var found = List<Finding>(), audit = Audit.new(), is_whole = true

@@ -4,6 +4,7 @@ import io
 import ./bus { Bus }
 import ./search { Failure, Sighting }
 import ./shrinker { Shrinker }
+import ./stopwatch { despite_suspension }
 import ./verdict { Response, judge }
 
 // The shrinker works on one of the failure's sightings. The `flukes` before it didn't repeat.
@@ -155,12 +156,12 @@ pub fn Finding.save(self, folder: Path) -> Path {
   claim before Finding.save_note_and_log(_, _, _) { last save_unless_taken returned true }
 
   var name = @name(), number = 1
-  while not save_unless_taken("{folder}/{name}.bin", @reproducer()) {
+  while not despite_suspension(() => save_unless_taken("{folder}/{name}.bin", @reproducer())) {
     number += 1
     name = "{@name()}-{number}"
   }
 
-  @save_note_and_log(folder, name)
+  despite_suspension(() => @save_note_and_log(folder, name))
   "{folder}/{name}.bin"
 }
 

@@ -10,6 +10,7 @@ import ./campaign { Conclusion }
 import ./findings
 import ./generator { CaseNumber }
 import ./pool { Address, Ledger }
+import ./stopwatch { despite_suspension }
 import ./verdict { Response }
 
 // The bus's claims say when an address is given up, and no other code gives one up.
@@ -91,7 +92,7 @@ fn fuzz(options: Run) -> Conclusion {
 fn replay(file: Path, options: Replay) -> Conclusion {
   Replay { parser, address, timeout, .. } = options
   markers = as_typed(options.markers)
-  bytes = io.read(file)
+  bytes = despite_suspension(() => io.read(file))
   setup = Setup { parser, jobs: 1, addresses: address, timeout, markers, shows_output: true }
   var response: Response? = none
   with Ledger = Audit.new() {

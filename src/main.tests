@@ -1115,3 +1115,21 @@ test "whenever and however long the fuzzer is suspended, its result is the same"
     expect process.stdout() == plain.stdout
   })
 }
+
+test "a suspension doesn't use up the wait for a process that's slow to die" with scenarios {
+  with_tool(() => {
+    Exec.register_once("correct", exec.Script { steps: [:sleep(500ms)], code: 65 })
+    process = start_command("run --parser correct --seed 1 --cases 1")
+    _ = tasks.sleep(200ms)
+    Exec.orphans.push(exec.Orphan { pid: 999, is_running: true })
+    _ = tasks.sleep(1s)
+    process.signal(:stop)
+    _ = tasks.sleep(1h)
+    process.signal(:cont)
+
+    (delay, exit_code) = each((8s, 0), (11s, 2))
+    _ = tasks.sleep(delay)
+    Exec.orphans.clear()
+    expect process.wait_for_exit(1m) == exit_code
+  })
+}

@@ -49,8 +49,12 @@ pub fn Watch.sees(self, pid: Int) -> Bool {
 }
 
 fn orphans() -> List<Int> {
-  match Exec.adopted() {
-    :ok(running) => running
-    :failed(cause) => fail Halt.cannot_run("its processes can't be watched: {cause}")
+  loop {
+    match Exec.adopted() {
+      :ok(running) => return running
+      // The look took over a second. With no other core starting children, a suspension did that.
+      :failed(:busy) => {}
+      :failed(cause) => fail Halt.cannot_run("its processes can't be watched: {cause}")
+    }
   }
 }
