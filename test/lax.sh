@@ -16,7 +16,7 @@ expect_caught() {
   if cmp -s lax.c "$source"; then echo "$1 changed nothing"; exit 1; fi
   cc -o lax lax.c
   code=0
-  "$PROGRAM" run --parser ./lax --seed 1 --cases 100 --timeout 60s > out || code=$?
+  "$PROGRAM" run --parser ./lax --seed 1 --timeout 60s > out || code=$?
   [ "$code" = 1 ] && grep -q "^FAILED: configured a descriptor $2" out ||
     { echo "$1: exit code $code"; cat out; exit 1; }
 }
@@ -27,3 +27,30 @@ not_utf8="with a string that isn't UTF-8"
 # Any kind of record may be anywhere, and a character may be overlong.
 expect_caught 's/!is_in_place/kind < 1 || kind > 4/' "$misplaced"
 expect_caught 's/code < least\[more\]/code == 0/' "$not_utf8"
+
+# Each kind in each place where README.md doesn't allow it, one at a time.
+allowed="TOP-DEVICE DEVICE-FUNCTION DEVICE-STRING FUNCTION-FUNCTION FUNCTION-ENDPOINT FUNCTION-STRING"
+for parent in TOP DEVICE FUNCTION ENDPOINT; do
+  for kind in DEVICE FUNCTION ENDPOINT STRING; do
+    case " $allowed " in *" $parent-$kind "*) continue ;; esac
+    expect_caught "s/!is_in_place/!(is_in_place || (parent == $parent \&\& kind == $kind))/" \
+      "$misplaced"
+  done
+done
+
+# Each kind that can be deep, one level too deep.
+for kind in FUNCTION ENDPOINT STRING; do
+  expect_caught "s/depth > MAX_DEPTH/depth > MAX_DEPTH + (kind == $kind)/" \
+    "whose records nest too deeply"
+done
+
+# Each of UTF-8's rules: the least code point of each size, either kind of surrogate, the last code
+# point, the first byte and the bytes that follow it.
+for more in 1 2 3; do
+  expect_caught "s/code < least\[more\]/code < (more == $more ? 1 : least[more])/" "$not_utf8"
+done
+expect_caught 's/code >= 0xd800/code >= 0xdc00/' "$not_utf8"
+expect_caught 's/code < 0xe000/code < 0xdc00/' "$not_utf8"
+expect_caught 's/ || code > 0x10ffff//' "$not_utf8"
+expect_caught 's/ || code >= 0xf8//' "$not_utf8"
+expect_caught 's/(text\[at\] & 0xc0) != 0x80/false/' "$not_utf8"
