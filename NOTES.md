@@ -26,9 +26,11 @@ None.
 11. However much a parser writes in a run, it's never blocked, it's still timed out, and the
     fuzzer's memory doesn't grow with it.
 12. With `--fail-fast`, no new case begins once one is known to have failed.
-13. If no case fails, `--fail-fast` changes nothing: every case is tried, and the run passes.
+13. If nothing fails, `--fail-fast` changes nothing: every case and check is tried, and the run
+    passes.
 14. Suspending the fuzzer never makes a correct parser fail, or ends the run. A real hang is still
     timed out.
+15. A run passes only if every case and every check was tried and passed.
 
 ## Other rules that a user would notice
 
@@ -57,6 +59,9 @@ None.
   program that it could overwrite. Those limits aren't to be widened.
 - About a quarter of the cases are valid. A case depends only on its seed and number, but the
   address that it gets depends on timing.
+- Every rule for cases, here and above, holds for checks too, except that untried checks aren't
+  counted. The line that counts checks gives those that ended, even if that's 0. If a case fails or
+  the run halts first, there are no checks and no such line.
 - Of the cases that fail in the same way, only one is saved. The first ten by number are shrunk in
   turn, until one repeats. The report says `such as case 4` if that isn't the first, and its count
   covers them all. The file's name and note are the saved case's. A case keeps its own label while

@@ -38,6 +38,23 @@ You can suspend a run or a replay, with Ctrl-Z or SIGSTOP, and that time doesn't
 occasions stop a child that's just leaving the group, and the fuzzer then waits until that child
 gets a SIGCONT of its own.
 
+## Checks
+
+Mutations hardly ever break some of the format's rules. So once all of its cases have passed, a run
+tries 18 fixed, invalid descriptors, called *checks*, and prints `tried 18 checks`:
+
+| Checks | Descriptors |
+|-|-|
+| 1 and 2 | a device holding an endpoint; a device |
+| 3 | a device holding a function holding a device |
+| 4 to 7 | a device, function and endpoint, with the endpoint holding a device; a function; an endpoint; a string |
+| 8 to 10 | a lone function; endpoint; string |
+| 11 and 12 | a device and seven nested functions around an endpoint; a string |
+| 13 to 18 | a device holding a one-character string of `c0af`; `e080af`; `f08080af`; `edb080`; `f8908080`; `c328` |
+
+A check that fails is treated as a case is, and saved under a name such as check-4.bin. Its note has
+`check: 4` in place of the seed, case and mutations.
+
 ## Stopping at the first failure
 
 With `run --fail-fast`, no new case begins once one is known to have failed, even if that failure
@@ -47,7 +64,8 @@ any run. If that left cases untried, the run says how many:
 
     tried 3 cases, 1 of them valid, and stopped with 1,997 untried
 
-If no case fails, the option changes nothing.
+It stops the checks in the same way, with no count of the untried ones. If nothing fails, the option
+changes nothing.
 
 ## Telling crashes apart
 

@@ -3,7 +3,9 @@ import io
 import tasks
 import ./audit { Audit }
 import ./bus { Bus, Halt, Setup, with_bus }
+import ./checks
 import ./findings { Finding, shrink_all }
+import ./generator { Series }
 import ./pool { Address, Ledger }
 import ./search { Search }
 import ./stopwatch { despite_suspension }
@@ -49,19 +51,36 @@ pub fn run(setup: Setup, seed: u64, cases: Int, fail_fast: Bool, folder: Path) -
 }
 
 fn explore(edit bus: Bus, seed: u64, cases: Int, fail_fast: Bool, edit found: List<Finding>) {
-  var search = Search.new(seed, fail_fast), halt: Halt? = none
-  search.run(edit bus, cases) catch reason { halt = reason }
-  Console.print(case_counts(search, cases))
-  found = search.failures().map(failure => Finding.new(failure))
-  if halt is some(reason) { fail reason }
+  try_series(edit bus, :cases(seed), cases, fail_fast, edit found)
+  if found.is_empty() {
+    try_series(edit bus, :checks, checks.descriptors.size, fail_fast, edit found)
+  }
+
   shrink_all(edit found, edit bus)
 }
 
-fn case_counts(search: Search, cases: Int) -> Text {
-  tried = search.tried.with_noun("case", "cases")
-  var line = "tried {tried}, {search.valid.with_commas()} of them valid"
-  if search.has_stopped() and search.tried < cases {
-    line.add(", and stopped with {(cases - search.tried).with_commas()} untried")
+// Even if the bus halts, this prints how many were tried, and sets `found` to their failures.
+fn try_series(
+  edit bus: Bus,
+  series: Series,
+  size: Int,
+  fail_fast: Bool,
+  edit found: List<Finding>,
+) {
+  var search = Search.new(series, fail_fast), halt: Halt? = none
+  search.run(edit bus, size) catch reason { halt = reason }
+  Console.print(tried_line(search, size))
+  found = search.failures().map(failure => Finding.new(failure))
+  if halt is some(reason) { fail reason }
+}
+
+fn tried_line(search: Search, size: Int) -> Text {
+  var line = "tried {search.series.counted(search.tried)}"
+  if search.series is :checks { return line }
+
+  line.add(", {search.valid.with_commas()} of them valid")
+  if search.has_stopped() and search.tried < size {
+    line.add(", and stopped with {(size - search.tried).with_commas()} untried")
   }
 
   line

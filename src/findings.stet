@@ -2,6 +2,7 @@
 import codec
 import io
 import ./bus { Bus }
+import ./generator { Case }
 import ./search { Failure, Sighting }
 import ./shrinker { Shrinker }
 import ./stopwatch { despite_suspension }
@@ -104,27 +105,28 @@ fn Finding.shrinking(self) -> Text {
 }
 
 fn Finding.name(self) -> Text {
-  "seed-{@sighting().case.seed}-case-{@sighting().case.number}"
+  case = @sighting().case
+  match case.series {
+    :cases(seed) => "seed-{seed}-case-{case.number}"
+    :checks => "check-{case.number}"
+  }
 }
 
 pub fn Finding.summary(self) -> Text {
   Failure { verdict, sightings, count, valid } = @failure
   Sighting { case, address, .. } = @sighting()
-  var cases = count.with_noun("case", "cases")
+  var cases = case.series.counted(count)
   if verdict.clue is :signature(_) { cases.add(" ({valid.with_commas()} valid)") }
   which = if case.number == sightings[0].case.number { "first" } else { "such as" }
   "FAILED: {verdict.describe()}\n"
-    + "  {cases}, {which} case {case.number} at address {address}, {@shrinking()}"
+    + "  {cases}, {which} {case.series.noun()} {case.number} at address {address}, {@shrinking()}"
 }
 
 fn Finding.note(self) -> Text {
   Sighting { case, address, .. } = @sighting()
-  mutations = case.mutations.map(mutation => mutation.name).join(", ")
   var note = """
     failure: {@failure.verdict.describe()}
-    seed: {case.seed}
-    case: {case.number}
-    mutations: {if mutations.is_empty() { "none" } else { mutations }}
+    {origin_of(case)}
     address: {address}
     reproducer: {@shrinking()}
     hex: {codec.hex(@reproducer())}
@@ -134,6 +136,17 @@ fn Finding.note(self) -> Text {
   // The first line doesn't give the label if it has a signature.
   if @failure.verdict.clue is :signature(_) { note.add("label: {case.label.phrase}\n") }
   note
+}
+
+// Returns the lines of a note that say where its case came from.
+fn origin_of(case: Case) -> Text {
+  :cases(seed) = case.series else return "check: {case.number}"
+  mutations = case.mutations.map(mutation => mutation.name).join(", ")
+  """
+    seed: {seed}
+    case: {case.number}
+    mutations: {if mutations.is_empty() { "none" } else { mutations }}
+    """
 }
 
 // Whether the search or the shrinker was told that the parser failed in this way on those bytes, in

@@ -20,8 +20,9 @@ fn crash_on_case_1(seed: u64) -> Finding {
 // Saves the finding, and returns the reproducer and the note that are then on the disk.
 fn saved(finding: Finding) -> (List<u8>, Text) {
   io.make_folders("out")
+  :cases(seed) = finding.sighting().case.series else panic("it's a seed's case")
   bytes = io.read(finding.save("out"))
-  (bytes, io.read_text("out/seed-{finding.sighting().case.seed}-case-1.txt"))
+  (bytes, io.read_text("out/seed-{seed}-case-1.txt"))
 }
 
 test "wherever shrinking stops, the parser has failed on what's saved, and wrote that log" (

@@ -3,6 +3,7 @@
 // Saved findings name their cases by seed and number. So any change to what is drawn here or in
 // draft.stet, or to the order of the draws, makes those names mean other descriptors.
 import random { Rng }
+import ./checks
 import ./descriptor { Kind, Label, max_depth }
 import ./draft { Draft, Record, random_record, random_string, string_of }
 
@@ -20,8 +21,30 @@ pub type Mutation =
   | long_string
   | garbled_string
 
+// A run tries a seed's cases, and then the checks. Those are Cases too, since the same rules hold.
+pub type Series = cases(seed: u64) | checks
+
+pub fn Series.noun(self) -> Str {
+  if self is :checks { "check" } else { "case" }
+}
+
+// Returns a phrase such as "2 cases".
+pub fn Series.counted(self, count: Int) -> Text { count.with_noun(@noun(), "{@noun()}s") }
+
+pub fn Series.case(self, number: CaseNumber) -> Case {
+  claim result.series == self and result.number == number
+  claim match self {
+    :cases(seed) => result == generate(seed, number)
+    :checks => result.bytes == checks.descriptors[number - 1]
+  }
+
+  if self is :cases(seed) { return generate(seed, number) }
+  bytes = checks.descriptors[number - 1]
+  Case { series: :checks, number, mutations: [], label: descriptor.label(bytes), bytes }
+}
+
 pub type Case {
-  pub readonly seed: u64,
+  pub readonly series: Series,
   pub readonly number: CaseNumber,
   pub readonly mutations: List<Mutation>,
   pub readonly bytes: List<u8>,
@@ -33,7 +56,7 @@ pub type Case {
 // Each case has a random stream of its own, so it doesn't depend on which others were made.
 pub fn generate(seed: u64, number: CaseNumber) -> Case uses nothing {
   // A finding is saved under these, so they have to be the ones that make its descriptor again.
-  claim result.seed == seed and result.number == number
+  claim result.series == :cases(seed) and result.number == number
 
   var rng = random.stream(seed, number)
   var outline = Draft.random(edit rng)
@@ -44,7 +67,7 @@ pub fn generate(seed: u64, number: CaseNumber) -> Case uses nothing {
   for mutation in mutations { mutate_records(edit outline, edit rng, mutation) }
   var bytes = outline.encode()
   for mutation in mutations { mutate_bytes(edit bytes, edit rng, mutation) }
-  Case { seed, number, mutations, label: descriptor.label(bytes), bytes }
+  Case { series: :cases(seed), number, mutations, label: descriptor.label(bytes), bytes }
 }
 
 fn pick<T: Copy>(edit rng: Rng, choices: [T]) -> T { choices[rng.below(choices.size)] }

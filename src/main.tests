@@ -8,6 +8,7 @@ import server/scenarios {
   CommandResult, check_concurrent, power_loss, read_file, read_file_bytes, run_command,
   start_command, write_file,
 }
+import ./checks
 import ./descriptor
 import ./samples
 
@@ -295,10 +296,11 @@ test "a correct parser has no findings, even with more good devices than address
     valid = count_labeled(:valid, 1, 60)
     result = run_command("run --parser correct --seed 1 --cases 60 --addresses 3")
     expect result.exit_code == 0 and valid > 3
-    [seed, tried, findings, addresses, audit] = result.stdout.lines() else panic("{result.stdout}")
-    expect seed == "seed 1" and findings == "0 findings"
+    [seed, tried, checked, findings, addresses, audit] =
+      result.stdout.lines() else panic("{result.stdout}")
+    expect seed == "seed 1" and checked == "tried 18 checks" and findings == "0 findings"
     expect tried == "tried 60 cases, {valid} of them valid"
-    expect addresses == "addresses: 60 claimed = {valid} configured + {60 - valid} released"
+    expect addresses == "addresses: 78 claimed = {valid} configured + {78 - valid} released"
     expect audit.starts_with("audit passed")
   })
 }
@@ -1131,5 +1133,75 @@ test "a suspension doesn't use up the wait for a process that's slow to die" wit
     _ = tasks.sleep(delay)
     Exec.orphans.clear()
     expect process.wait_for_exit(1m) == exit_code
+  })
+}
+
+// Has the parser named "flaky" crash on one check, and on none of its cuts.
+fn plan_check_crash(number: Int, crash: Crash) {
+  write_file("plans/{digest(checks.descriptors[number - 1])}", crash.name)
+}
+
+type CheckNumber = Int where 1 <= it <= 18
+
+test "whichever check a parser fails, so does the run" (
+  number: CheckNumber,
+  jobs: FewJobs,
+  is_fast: Bool,
+) with scenarios {
+  with_tool(() => {
+    plan_check_crash(number, :real)
+    option = if is_fast { "--fail-fast" } else { "" }
+    result = run_command("run --parser flaky --seed 1 --cases 3 --jobs {jobs} {option}")
+    file = "findings/check-{number}.bin"
+    expect result.exit_code == 1 and saved_files(result.stdout) == [file[..]]
+    expect result.stdout.contains("  1 check, first check {number} at address ")
+    expect read_file_bytes(file) == checks.descriptors[number - 1]
+    expect noted(file, "check") == "{number}"
+    expect_log_is_of(file)
+
+    expect case_line(result.stdout) == "tried 3 cases, 1 of them valid"
+    line = result.stdout.lines()[2]
+    tried = line.split(' ').get(1)?.to_int() else panic("{line}")
+    expect line == "tried {tried.with_noun("check", "checks")}"
+    expect if not is_fast {
+      tried == 18
+    } else if jobs == 1 {
+      tried == number
+    } else {
+      tried >= number
+    }
+  })
+}
+
+test "a check that's a fluke gives way to a later one, which keeps an earlier reproducer"
+    with scenarios {
+  with_tool(() => {
+    plan_check_crash(8, :fluke)
+    plan_check_crash(9, :real)
+    write_file("findings/check-9.bin", "an earlier reproducer")
+    expect run_command("run --parser flaky --seed 1 --cases 1 --addresses 1").stdout.contains(
+      "  2 checks, such as check 9 at address 1, already minimal at 7 bytes\n"
+        + "  findings/check-9-2.bin\n"
+    )
+  })
+}
+
+test "if the checks are cut off, those that ended count, and the run doesn't pass" with scenarios {
+  with_tool(() => {
+    // The one case passes, and so does the first check. The second may not, and the third stalls.
+    (second, findings) = each((65, 0), (3, 1))
+    for code in [65, 65, second] { Exec.register_once("fading", exec.Script { code }) }
+    is_signaled = each(false, true)
+    Exec.register("fading", exec.Script { steps: [:sleep(1h)], runnable: is_signaled })
+
+    process = start_command("run --parser fading --seed 1 --cases 1 --jobs 1 --timeout 1m")
+    _ = tasks.sleep(5s)
+    if is_signaled { process.signal(:int) }
+    expect process.wait_for_exit(20s) == if is_signaled { 130 } else { 2 }
+
+    output = process.stdout()
+    expect output.lines()[2] == "tried 2 checks" and output.contains("audit passed")
+    expect saved_files(output).size == findings
+    expect (read_file_bytes("findings/check-2.bin") == checks.descriptors[1]) == (findings == 1)
   })
 }

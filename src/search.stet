@@ -1,6 +1,7 @@
-// Tries a seed's cases on the parser, and keeps the first few cases for each way in which it fails.
+// Tries a series of cases on the parser, and keeps the first few cases for each way in which it
+// fails.
 import ./bus { Bus, Ended, Pending }
-import ./generator { Case, generate }
+import ./generator { Case, Series }
 import ./pool { Address }
 import ./verdict { Outcome, Response, Verdict }
 
@@ -18,18 +19,18 @@ pub data Failure { verdict: Verdict, sightings: List<Sighting>, count: Int, vali
   where not sightings.is_empty() and sightings.all(each => each.verdict() == verdict)
 
 pub type Search {
-  pub readonly seed: u64,
+  pub readonly series: Series,
   fail_fast: Bool,
   pub readonly tried: Int = 0,
   pub readonly valid: Int = 0,
   by_verdict: Map<Verdict, Failure> = Map(),
   running: Map<Int, Case> = Map(),
 }
-  claim every number, case in @running {
-    number >= 1 and case.label == generate(@seed, number).label
-  }
+  claim every number, case in @running { number >= 1 and case.label == @series.case(number).label }
 
-pub fn Search.new(seed: u64, fail_fast: Bool = false) -> Search { Search { seed, fail_fast } }
+pub fn Search.new(series: Series, fail_fast: Bool = false) -> Search {
+  Search { series, fail_fast }
+}
 
 // Whether a failure has ended the search.
 pub fn Search.has_stopped(self) -> Bool { @fail_fast and not @by_verdict.is_empty() }
@@ -37,36 +38,36 @@ pub fn Search.has_stopped(self) -> Bool { @fail_fast and not @by_verdict.is_empt
 // Tries the cases from 1 to `last`. If a failure ends the search, the cases that are running still
 // end and count. If the bus halts, every case that had ended by then still counts.
 pub fn Search.run(edit self, edit bus: Bus, last: Int) {
-  // The parser gets exactly the descriptor that the seed and the case's number name.
+  // The parser gets exactly the descriptor that the series and the case's number name.
   claim before Bus.attach(_, number, _, descriptor) {
-    1 <= number <= last and descriptor == generate(old @seed, number).bytes
+    1 <= number <= last and descriptor == (old @series).case(number).bytes
   }
 
   // With `fail_fast`, no case begins once the bus has reported a failure, or even heard of one.
   claim before Bus.attach(on, _, _, _) {
     if old @fail_fast {
-      have_all_passed(old @seed)
-        and every pending in on.pending() { passes(old @seed, pending.tag, pending.outcome) }
+      have_all_passed(old @series)
+        and every pending in on.pending() { passes(old @series, pending.tag, pending.outcome) }
     }
   }
 
   // Nothing but a failure stops the search, and no case that began is left running.
   claim @has_stopped()
-    == ((old self).has_stopped() or (old @fail_fast and not have_all_passed(old @seed)))
+    == ((old self).has_stopped() or (old @fail_fast and not have_all_passed(old @series)))
   claim if succeeds and not @has_stopped() { Bus.attach.calls.size == max(last, 0) }
   claim if succeeds { bus.is_idle() }
 
   var started = 0
   while (started < last and not @has_stopped()) or not bus.is_idle() {
     invariant @has_stopped()
-      == ((old self).has_stopped() or (@fail_fast and not have_all_passed(@seed)))
+      == ((old self).has_stopped() or (@fail_fast and not have_all_passed(@series)))
     invariant Bus.attach.calls.size == started and started <= max(last, 0)
 
     while started < last and not @must_stop(bus) and bus.vacancy() is some(address) {
       invariant Bus.attach.calls.size == started and started <= max(last, 0)
 
       started += 1
-      case = generate(@seed, started)
+      case = @series.case(started)
       bus.attach(started, address, case.bytes)
       @running[started] = case
     }
@@ -82,30 +83,30 @@ pub fn Search.run(edit self, edit bus: Bus, last: Int) {
 
 fn Search.record_all(edit self, attaches: [Ended]) {
   claim @has_stopped()
-    == ((old self).has_stopped() or (@fail_fast and not all_pass(@seed, attaches)))
+    == ((old self).has_stopped() or (@fail_fast and not all_pass(@series, attaches)))
 
   for at, ended in attaches {
     invariant @has_stopped()
-      == ((old self).has_stopped() or (@fail_fast and not all_pass(@seed, attaches[..at])))
+      == ((old self).has_stopped() or (@fail_fast and not all_pass(@series, attaches[..at])))
 
     case = @running.swap_remove(ended.tag) else panic("each attach has a case")
     @record(Sighting { case, address: ended.address, response: ended.response })
   }
 }
 
-spec fn passes(seed: u64, number: Int, outcome: Outcome) -> Bool {
+spec fn passes(series: Series, number: Int, outcome: Outcome) -> Bool {
   number >= 1
     and outcome
-      == if generate(seed, number).label is :valid { Outcome.configured } else { Outcome.rejected }
+      == if series.case(number).label is :valid { Outcome.configured } else { Outcome.rejected }
 }
 
-spec fn all_pass(seed: u64, attaches: [Ended]) -> Bool {
-  every ended in attaches { passes(seed, ended.tag, ended.response.outcome) }
+spec fn all_pass(series: Series, attaches: [Ended]) -> Bool {
+  every ended in attaches { passes(series, ended.tag, ended.response.outcome) }
 }
 
-spec fn have_all_passed(seed: u64) -> Bool {
-  (every Bus.wait(_) returned attaches { all_pass(seed, attaches) })
-    and every Bus.last_endings(_) returned attaches { all_pass(seed, attaches) }
+spec fn have_all_passed(series: Series) -> Bool {
+  (every Bus.wait(_) returned attaches { all_pass(series, attaches) })
+    and every Bus.last_endings(_) returned attaches { all_pass(series, attaches) }
 }
 
 // Filling the bus takes a while, so it may hear of a failure long before the search records it.

@@ -1,12 +1,13 @@
 import random
 import ./descriptor { Label }
+import ./generator { generate }
 import ./verdict { Outcome }
 
 test "each failure keeps its ten lowest cases, in whatever order the parsers end" (
   numbers: List<u8>,
   is_long: Bool,
 ) {
-  var search = Search.new(1), cases = numbers.map(number => generate(1, Int(number) + 1))
+  var search = Search.new(:cases(1)), cases = numbers.map(number => generate(1, Int(number) + 1))
   if is_long {
     cases.append(List.filled_by(60, at => generate(1, 1 + at * 37 % 60)))
   }
@@ -42,7 +43,7 @@ test "each failing case is counted in exactly one failure, in whatever order the
     sightings.push(Sighting { case: generate(seed, at + 1), address: 1, response })
   }
 
-  var rng = random.new(seed), search = Search.new(seed)
+  var rng = random.new(seed), search = Search.new(:cases(seed))
   rng.shuffle(edit sightings)
   for sighting in sightings { search.record(sighting) }
 

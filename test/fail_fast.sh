@@ -87,14 +87,15 @@ addresses: 5 claimed = 0 configured + 5 released
 audit passed: 0 configured and 1 in the pool
 END
 
-# With no failure, every case is tried.
+# With no failure, every case and check is tried.
 begin
 echo "exit 65" > 1
 expect 0 run --parser sh --addresses 1 --seed 1 --cases 2 --fail-fast <<'END'
 seed 1
 tried 2 cases, 0 of them valid
+tried 18 checks
 0 findings
-addresses: 2 claimed = 0 configured + 2 released
+addresses: 20 claimed = 0 configured + 20 released
 audit passed: 0 configured and 1 in the pool
 END
 

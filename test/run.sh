@@ -33,7 +33,7 @@ expect_assertion() {
 
 # The correct parser agrees with every label, with the whole pool in use at once.
 expect_exit 0 run --parser ./correct --seed 1 --cases 5000 -j 127 --addresses 127 --timeout 60s
-expect_line "addresses: 5,000 claimed = 1,225 configured + 3,775 released"
+expect_line "addresses: 5,018 claimed = 1,225 configured + 3,793 released"
 
 # So --fail-fast tries every case too.
 expect_exit 0 run --parser ./correct --seed 1 --cases 5000 -j 127 --addresses 127 --timeout 60s \

@@ -8,6 +8,7 @@ cat > parser <<'END'
 echo "$@" > arguments
 ulimit -H -c > core-limit
 cat > received
+cat received >> all-received
 echo "parser's output"
 echo "parser's error" >&2
 exit 65
@@ -24,8 +25,10 @@ grep -qx "parser's error" err
 
 # A run sends the bytes that generate writes, discards the output and allows no core file.
 seed=18446744073709551615
+rm all-received
 "$PROGRAM" run --parser ./parser --seed $seed --cases 2 --jobs 1 --timeout 60s > out 2> err
-"$PROGRAM" generate $seed 2 | cmp - received
+for case in 1 2; do "$PROGRAM" generate $seed $case; done > generated
+head -c "$(wc -c < generated)" all-received | cmp - generated
 [ "$(cat core-limit)" = 0 ]
 if grep "parser's" out err; then exit 1; fi
 
@@ -43,14 +46,16 @@ cmp long err
 "$PROGRAM" replay long --parser ./chatty --timeout 60s 2>&1 > out | { sleep 2; cmp long -; }
 grep -q "^passed" out
 
-# A parser that writes a gigabyte isn't blocked, and one that never stops is timed out.
+# A parser that writes a gigabyte isn't blocked, and one that never stops is timed out. Only the
+# first copy does, so that the checks are quick.
 cat > flood <<'END'
 #!/bin/sh
-yes | $LIMIT >&2
+if mkdir flooded 2> /dev/null; then yes | $LIMIT >&2; fi
 exit 65
 END
 chmod +x flood
 LIMIT="head -c 1000000000" "$PROGRAM" run --parser ./flood --seed 1 --cases 1 --timeout 60s > out
+rmdir flooded
 code=0
 LIMIT=cat "$PROGRAM" replay long --parser ./flood > out 2> /dev/null || code=$?
 [ "$code" = 1 ]
