@@ -115,8 +115,11 @@ anything, and its items, which fill the rest. Records nest at most 8 deep, count
 **Proved**
 
 - *Seeds.* In the search, each attach is given the descriptor that the run's seed and the case's
-  number generate, and an attach queues its whole descriptor for its parser. That the seed is the
-  one from the command line, and that the bytes arrive, are only tested.
+  number generate, or else the check of that number, and an attach queues its whole descriptor for
+  its parser. That the seed is the one from the command line, that the checks are as listed above,
+  and that the bytes arrive, are only tested.
+- *Passing.* A run passes only if it began each of its cases and each of the 18 checks once, waited
+  for them all, and every ending that was reported for them was the right answer.
 - *Labels.* Each generated descriptor has the label of its finished bytes, and is never labeled
   valid unless its declared length is its byte count. The format's other rules are only tested.
 - *One attach to an address.* The pool refuses an address exactly while an attach holds it, and a
@@ -148,9 +151,8 @@ anything, and its items, which fill the rest. Records nest at most 8 deep, count
   and no other changes. That the report shows those counts is only tested.
 - *Stopping early.* With `--fail-fast`, no case begins once the fuzzer has heard that one failed.
   Without it, or if no case fails, the search begins as many cases as it was asked for and waits for
-  them all, unless a signal or trouble halts it. That no case is skipped or repeated, that the
-  option reaches the search, the count of untried cases, and that the rest of the run is unchanged
-  are only tested.
+  them all, unless a signal or trouble halts it. That the option reaches the search, the count of
+  untried cases, and that the rest of the run is unchanged are only tested.
 - *The audit.* It only passes if it noted no mistake and no parser that may still be running, and
   its claims equal its configurations plus its releases. A run only counts as passed or failed if
   the bus never halted, every finding's save succeeded and the audit passed, and it then fails
@@ -160,9 +162,8 @@ anything, and its items, which fill the rest. Records nest at most 8 deep, count
   so its exit code is 2, unless the pipe was closed. The message is only tested.
 
 Several of these rules share a gap. It's only tested that a parser's ending and standard error reach
-the right case or reproducer, and that each failing case is recorded once and becomes part of a
-finding. So it's tested, and not proved, that a parser which fails a case fails the run, and that the
-cases which had ended still count if trouble or a signal stops it.
+the right case or reproducer, and that each failing case becomes part of just one finding. That the
+cases which had ended still count if trouble or a signal stops the run is only tested too.
 
 Looking for processes that outlived a parser needs Linux with /proc. Elsewhere the fuzzer takes the
 standard library's word that a parser has ended. That soon gives up on a process that it can't kill,
@@ -197,4 +198,6 @@ If it reports an ordinary kill, the address may be reused, and the audit passes.
   and tested with real processes for a few seconds.
 - A fully shrunk reproducer has no byte, character, record or level of nesting to spare, except what
   it needs to keep its case's label. So a crash's reproducer may keep a flaw that isn't its cause.
-- The labels agree with examples/parser.c on 5,000 descriptors.
+- The labels agree with examples/parser.c on 5,000 descriptors and the checks. That parser fails a
+  default run of seed 1 if any one of its rules on placement, depth or UTF-8 that test/lax.sh lists
+  is relaxed.

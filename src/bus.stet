@@ -159,6 +159,9 @@ fn Bus.hear(edit self, address: Address, bytes: [u8]) {
   if attach.log.size > max_log_bytes { attach.log.remove_range(0, attach.log.size - max_log_bytes) }
 }
 
+// How many attaches hold an address.
+pub spec fn Bus.load(self) -> Int { @attaches.size }
+
 pub fn Bus.is_idle(self) -> Bool { @attaches.size == 0 }
 
 // Returns an address at which another attach can begin now, if there is one.
@@ -198,6 +201,7 @@ pub fn Bus.attach(edit self, tag: Int, address: Address, descriptor: [u8]) {
   claim Children.send.calls.size == 1
 
   // Any parser that ends meanwhile is left for `wait`.
+  claim @load() == (old self).load() + 1
   claim has_all_news(@exits, old @exits)
 
   lease = @pool.claim_address(address) else panic("there is room at this address")
@@ -289,6 +293,7 @@ pub fn Bus.wait(edit self) -> List<Ended> {
 
   // No attach ends without the caller hearing of it, so no case goes unjudged.
   claim if succeeds { result.size == Bus.settle.calls.size }
+  claim if succeeds { @load() == (old self).load() - result.size }
   claim if fails {
     @unreported.size == (old @unreported).size + Bus.settle.calls.size
   }

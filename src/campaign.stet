@@ -7,7 +7,7 @@ import ./checks
 import ./findings { Finding, shrink_all }
 import ./generator { Series }
 import ./pool { Address, Ledger }
-import ./search { Search }
+import ./search { Search, have_all_passed }
 import ./stopwatch { despite_suspension }
 
 // `trouble` means that the run wasn't whole, whatever it found.
@@ -27,6 +27,11 @@ pub fn run(setup: Setup, seed: u64, cases: Int, fail_fast: Bool, folder: Path) -
 
   // A parser with a finding never passes, and one with none never fails.
   claim if succeeds and result is not :trouble { (result is :failed) == (Finding.save called) }
+
+  // A run passes only if every case and all 18 checks were tried and passed.
+  claim if succeeds and result is :passed {
+    have_passed(:cases(seed), cases) and have_passed(:checks, 18)
+  }
 
   // A folder that can't be made should stop the run before it has any findings to lose.
   despite_suspension(() => io.make_folders(folder))
@@ -50,28 +55,47 @@ pub fn run(setup: Setup, seed: u64, cases: Int, fail_fast: Bool, folder: Path) -
   if found.is_empty() { :passed } else { :failed }
 }
 
+spec fn have_passed(wanted: Series, count: Int) -> Bool {
+  any try_series(_, series, size, _, _) returned true { series == wanted and size == count }
+}
+
 fn explore(edit bus: Bus, seed: u64, cases: Int, fail_fast: Bool, edit found: List<Finding>) {
-  try_series(edit bus, :cases(seed), cases, fail_fast, edit found)
-  if found.is_empty() {
-    try_series(edit bus, :checks, checks.descriptors.size, fail_fast, edit found)
+  claim if succeeds and found.is_empty() {
+    have_passed(:cases(seed), cases) and have_passed(:checks, 18)
+  }
+
+  if try_series(edit bus, :cases(seed), cases, fail_fast, edit found) {
+    _ = try_series(edit bus, :checks, checks.descriptors.size, fail_fast, edit found)
   }
 
   shrink_all(edit found, edit bus)
 }
 
-// Even if the bus halts, this prints how many were tried, and sets `found` to their failures.
+// Returns whether all passed. Even if the bus halts, this prints how many were tried, and sets
+// `found` to their failures.
 fn try_series(
   edit bus: Bus,
   series: Series,
   size: Int,
   fail_fast: Bool,
   edit found: List<Finding>,
-) {
+) -> Bool {
+  claim if succeeds {
+    result == found.is_empty() and result == have_all_passed(series)
+  }
+
+  claim if succeeds and result { Bus.attach.calls.size == max(size, 0) and bus.is_idle() }
+
+  // The checks never follow a halt.
+  claim if succeeds { Bus.wait never failed }
+  claim before Bus.attach(_, _, _, _) { Bus.wait never failed }
+
   var search = Search.new(series, fail_fast), halt: Halt? = none
   search.run(edit bus, size) catch reason { halt = reason }
   Console.print(tried_line(search, size))
   found = search.failures().map(failure => Finding.new(failure))
   if halt is some(reason) { fail reason }
+  found.is_empty()
 }
 
 fn tried_line(search: Search, size: Int) -> Text {

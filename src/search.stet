@@ -32,8 +32,10 @@ pub fn Search.new(series: Series, fail_fast: Bool = false) -> Search {
   Search { series, fail_fast }
 }
 
+pub fn Search.has_failures(self) -> Bool { not @by_verdict.is_empty() }
+
 // Whether a failure has ended the search.
-pub fn Search.has_stopped(self) -> Bool { @fail_fast and not @by_verdict.is_empty() }
+pub fn Search.has_stopped(self) -> Bool { @fail_fast and @has_failures() }
 
 // Tries the cases from 1 to `last`. If a failure ends the search, the cases that are running still
 // end and count. If the bus halts, every case that had ended by then still counts.
@@ -51,20 +53,33 @@ pub fn Search.run(edit self, edit bus: Bus, last: Int) {
     }
   }
 
+  // No case begins after a halt.
+  claim before Bus.attach(_, _, _, _) { Bus.wait never failed }
+
   // Nothing but a failure stops the search, and no case that began is left running.
   claim @has_stopped()
     == ((old self).has_stopped() or (old @fail_fast and not have_all_passed(old @series)))
   claim if succeeds and not @has_stopped() { Bus.attach.calls.size == max(last, 0) }
-  claim if succeeds { bus.is_idle() }
+  claim if succeeds { bus.is_idle() and Bus.wait never failed }
+
+  // No case is skipped or repeated, and each that began is judged.
+  claim before Bus.attach(_, number, _, _) { number == Bus.attach.calls.size + 1 }
+  claim if succeeds {
+    @tried == old @tried + (old bus).load() + Bus.attach.calls.size
+  }
+
+  // A failure that's reported is never forgotten, even if the bus then halts.
+  claim @has_failures() == ((old self).has_failures() or not have_all_passed(old @series))
 
   var started = 0
   while (started < last and not @has_stopped()) or not bus.is_idle() {
-    invariant @has_stopped()
-      == ((old self).has_stopped() or (@fail_fast and not have_all_passed(@series)))
+    invariant @has_failures() == ((old self).has_failures() or not have_all_passed(@series))
     invariant Bus.attach.calls.size == started and started <= max(last, 0)
+    invariant @tried + bus.load() == old @tried + (old bus).load() + started
 
     while started < last and not @must_stop(bus) and bus.vacancy() is some(address) {
       invariant Bus.attach.calls.size == started and started <= max(last, 0)
+      invariant @tried + bus.load() == old @tried + (old bus).load() + started
 
       started += 1
       case = @series.case(started)
@@ -82,12 +97,13 @@ pub fn Search.run(edit self, edit bus: Bus, last: Int) {
 }
 
 fn Search.record_all(edit self, attaches: [Ended]) {
-  claim @has_stopped()
-    == ((old self).has_stopped() or (@fail_fast and not all_pass(@series, attaches)))
+  claim @has_failures() == ((old self).has_failures() or not all_pass(@series, attaches))
+  claim @tried == old @tried + attaches.size
 
   for at, ended in attaches {
-    invariant @has_stopped()
-      == ((old self).has_stopped() or (@fail_fast and not all_pass(@series, attaches[..at])))
+    invariant @has_failures()
+      == ((old self).has_failures() or not all_pass(@series, attaches[..at]))
+    invariant @tried == old @tried + at
 
     case = @running.swap_remove(ended.tag) else panic("each attach has a case")
     @record(Sighting { case, address: ended.address, response: ended.response })
@@ -104,7 +120,7 @@ spec fn all_pass(series: Series, attaches: [Ended]) -> Bool {
   every ended in attaches { passes(series, ended.tag, ended.response.outcome) }
 }
 
-spec fn have_all_passed(series: Series) -> Bool {
+pub spec fn have_all_passed(series: Series) -> Bool {
   (every Bus.wait(_) returned attaches { all_pass(series, attaches) })
     and every Bus.last_endings(_) returned attaches { all_pass(series, attaches) }
 }
@@ -154,5 +170,7 @@ fn Failure.add(edit self, take sighting: Sighting) {
 }
 
 pub fn Search.failures(self) -> List<Failure> {
+  claim result.is_empty() == not @has_failures()
+
   @by_verdict.values().sorted_by(failure => failure.sightings[0].case.number)
 }
