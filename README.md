@@ -159,7 +159,7 @@ anything, and its items, which fill the rest. Records nest at most 8 deep, count
   exactly if it saved a finding. That the audit hears of each change and keeps it, and the exit
   codes, are only tested.
 - *Lost output.* After its last line, the fuzzer asks whether any standard output was lost, and if
-  so its exit code is 2, unless the pipe was closed. The message is only tested.
+  so its exit code is 2, unless the pipe was closed or a signal ends it. The message is only tested.
 
 Several of these rules share a gap. It's only tested that a parser's ending and standard error reach
 the right case or reproducer, and that each failing case becomes part of just one finding. That the
@@ -167,8 +167,8 @@ cases which had ended still count if trouble or a signal stops the run is only t
 
 Looking for processes that outlived a parser needs Linux with /proc. Elsewhere the fuzzer takes the
 standard library's word that a parser has ended. That soon gives up on a process that it can't kill,
-and says so on standard error. If it reports that parser as stuck, the audit fails for its address.
-If it reports an ordinary kill, the address may be reused, and the audit passes.
+and says so on standard error. If that parser is never reported to have ended, the audit fails for
+its address. If it's reported as an ordinary kill, the address may be reused, and the audit passes.
 
 **Checked by the compiler**
 
