@@ -1073,6 +1073,19 @@ test "however parsers overtake each other, --fail-fast is like asking for the ca
     tried = case_line(fast.stdout).split(' ').get(1)?.to_int() else panic("{fast.stdout}")
     plain = run_command("{run} --cases {tried}")
     counts = case_line(plain.stdout)
+
+    // If every case passes, check 13 is the first to fail, and no run can ask for fewer checks.
+    if plain.stdout.contains("tried 18 checks") {
+      expect tried == 30 and case_line(fast.stdout) == counts and fast.exit_code == 1
+      expect failures_in(fast.stdout) == failures_in(plain.stdout)
+      expect saved_files(fast.stdout) == ["findings/check-13.bin"]
+      checked = fast.stdout.lines()[2].split(' ').get(1)?.to_int() else panic("{fast.stdout}")
+      expect fast.stdout.contains(
+        "  {(checked - 12).with_noun("check", "checks")}, first check 13 "
+      )
+      return
+    }
+
     stopped = if tried < 30 { "{counts}, and stopped with {30 - tried} untried" } else { counts }
     expect fast == CommandResult { ..plain, stdout: plain.stdout.replace(counts, stopped) }
     expect fast.exit_code == 1 or tried == 30

@@ -1,6 +1,6 @@
 #!/bin/sh
-# Checks that a parser fails if it ignores one of the format's rules. Each is the example parser with
-# one edit.
+# Checks that a parser fails if it ignores one of the format's rules. Each is the example parser
+# with one edit.
 set -eu
 
 if ! command -v cc > /dev/null; then
@@ -10,7 +10,7 @@ fi
 
 source=$(dirname "$0")/../examples/parser.c
 
-# Builds the example parser with this edit, and checks that it configures a descriptor with this flaw.
+# Builds the example parser with this edit, and expects it to configure a descriptor with this flaw.
 expect_caught() {
   sed "$1" "$source" > lax.c
   if cmp -s lax.c "$source"; then echo "$1 changed nothing"; exit 1; fi
@@ -29,7 +29,8 @@ expect_caught 's/!is_in_place/kind < 1 || kind > 4/' "$misplaced"
 expect_caught 's/code < least\[more\]/code == 0/' "$not_utf8"
 
 # Each kind in each place where README.md doesn't allow it, one at a time.
-allowed="TOP-DEVICE DEVICE-FUNCTION DEVICE-STRING FUNCTION-FUNCTION FUNCTION-ENDPOINT FUNCTION-STRING"
+allowed="TOP-DEVICE DEVICE-FUNCTION DEVICE-STRING"
+allowed="$allowed FUNCTION-FUNCTION FUNCTION-ENDPOINT FUNCTION-STRING"
 for parent in TOP DEVICE FUNCTION ENDPOINT; do
   for kind in DEVICE FUNCTION ENDPOINT STRING; do
     case " $allowed " in *" $parent-$kind "*) continue ;; esac
