@@ -29,9 +29,14 @@ fn setup(jobs: Size, addresses: Address) -> Setup {
 }
 
 // Runs that many attaches, as many at once as there is room for.
-fn attach_many(count: Int, jobs: Size = 4, addresses: Address = 4) -> List<Ended> {
+fn attach_many(
+  count: Int,
+  jobs: Size = 4,
+  addresses: Address = 4,
+  timeout: Duration = 10s,
+) -> List<Ended> {
   var ended = List<Ended>(), started = 0
-  with_bus(setup(jobs, addresses), (edit bus) => {
+  with_bus(Setup { ..setup(jobs, addresses), timeout }, (edit bus) => {
     while ended.size < count {
       while started < count and bus.vacancy() is some(address) {
         started += 1
@@ -106,8 +111,12 @@ test "a parser's time doesn't run while the fuzzer is too busy to send its descr
 }
 
 test "whatever fails, every address ends configured or released" {
+  // The bus wakes every 10 ms, so with slower parsers most faults would fall on those idle waits.
+  Exec.register("parser", Script { steps: [:read_to_end, :sleep(30ms)] }, ["1"])
+  Exec.register("parser", Script { steps: [:read_to_end, :sleep(20ms)], code: 65 }, ["2"])
+  Exec.register("parser", Script { steps: [:sleep(10ms)], code: 1 }, ["3"])
   simulate(() => {
-    _ = attach_many(12, jobs: 3) catch _ { [] }
+    _ = attach_many(12, jobs: 3, timeout: 100ms) catch _ { [] }
   })
 
   // If the last look for survivors broke, nothing says that the parsers are gone.
