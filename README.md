@@ -199,5 +199,5 @@ its address. If it's reported as an ordinary kill, the address may be reused, an
 - A fully shrunk reproducer has no byte, character, record or level of nesting to spare, except what
   it needs to keep its case's label. So a crash's reproducer may keep a flaw that isn't its cause.
 - The labels agree with examples/parser.c on 5,000 descriptors and the checks. That parser fails a
-  default run of seed 1 if any one of its rules on placement, depth or UTF-8 that test/lax.sh lists
-  is relaxed.
+  run of seed 1 if any one of its rules on placement, depth or UTF-8 that test/lax.sh lists is
+  relaxed.

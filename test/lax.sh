@@ -11,12 +11,13 @@ fi
 source=$(dirname "$0")/../examples/parser.c
 
 # Builds the example parser with this edit, and expects it to configure a descriptor with this flaw.
+# A third argument gives it more cases, for a rule that no check tries and that few cases do.
 expect_caught() {
   sed "$1" "$source" > lax.c
   if cmp -s lax.c "$source"; then echo "$1 changed nothing"; exit 1; fi
   cc -o lax lax.c
   code=0
-  "$PROGRAM" run --parser ./lax --seed 1 --timeout 60s > out || code=$?
+  "$PROGRAM" run --parser ./lax --seed 1 --cases "${3:-100}" --timeout 60s > out || code=$?
   [ "$code" = 1 ] && grep -q "^FAILED: configured a descriptor $2" out ||
     { echo "$1: exit code $code"; cat out; exit 1; }
 }
@@ -52,6 +53,6 @@ for more in 1 2 3; do
 done
 expect_caught 's/code >= 0xd800/code >= 0xdc00/' "$not_utf8"
 expect_caught 's/code < 0xe000/code < 0xdc00/' "$not_utf8"
-expect_caught 's/ || code > 0x10ffff//' "$not_utf8"
+expect_caught 's/ || code > 0x10ffff//' "$not_utf8" 1000
 expect_caught 's/ || code >= 0xf8//' "$not_utf8"
 expect_caught 's/(text\[at\] & 0xc0) != 0x80/false/' "$not_utf8"
