@@ -1,21 +1,7 @@
 #!/bin/sh
-# Checks with real processes the checks that follow a run's cases. The parser is sh, which runs the
-# file that's named after its address.
+# Checks with real processes the checks that follow a run's cases.
 set -eu
-
-top=$PWD
-begin() { cd "$(mktemp -d "$top/case.XXXXXX")"; }
-
-# Runs the program, and checks its exit code and that it prints just what's on standard input.
-expect() {
-  expected_code=$1
-  shift
-  cat > expected
-  code=0
-  "$PROGRAM" "$@" > out 2> err || code=$?
-  diff expected out
-  [ "$code" = "$expected_code" ] || { echo "$*: exit code $code"; cat err; exit 1; }
-}
+. "$(dirname "$0")/helpers.sh"
 
 # A parser that passes every case is given each check, in order.
 begin
@@ -29,7 +15,7 @@ tail -n +3 seen
 exit 65
 END
 : > empty
-expect 0 run --parser sh --addresses 1 --seed 1 --cases 2 <<'END'
+expect_output 0 run --parser sh --addresses 1 --seed 1 --cases 2 <<'END'
 seed 1
 tried 2 cases, 0 of them valid
 tried 18 checks
@@ -38,7 +24,7 @@ addresses: 20 claimed = 0 configured + 20 released
 audit passed: 0 configured and 1 in the pool
 END
 
-expect 0 replay empty --parser sh --address 2 <<'END'
+expect_output 0 replay empty --parser sh --address 2 <<'END'
 0f0001010000000007000300000000
 10000101000000000800010000000000
 15000101000000000d000201000800010000000000
@@ -74,7 +60,7 @@ cat findings/check-1.txt findings/check-4.txt findings/check-4.log
 exit 65
 END
 : > empty
-expect 1 run --parser sh --addresses 1 --seed 1 --cases 2 <<'END'
+expect_output 1 run --parser sh --addresses 1 --seed 1 --cases 2 <<'END'
 seed 1
 tried 2 cases, 0 of them valid
 tried 18 checks
@@ -92,7 +78,7 @@ addresses: 43 claimed = 6 configured + 37 released
 audit passed: 1 configured and 0 in the pool
 END
 
-expect 0 replay empty --parser sh --address 2 <<'END'
+expect_output 0 replay empty --parser sh --address 2 <<'END'
 failure: configured a descriptor with a record where its kind may not be
 check: 1
 address: 1
@@ -114,7 +100,7 @@ cat > 1 <<'END'
 [ $(wc -c) = 21 ] && exit 0
 exit 65
 END
-expect 1 run --parser sh --addresses 1 --seed 1 --cases 2 --fail-fast <<'END'
+expect_output 1 run --parser sh --addresses 1 --seed 1 --cases 2 --fail-fast <<'END'
 seed 1
 tried 2 cases, 0 of them valid
 tried 3 checks

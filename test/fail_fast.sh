@@ -1,26 +1,12 @@
 #!/bin/sh
-# Checks --fail-fast with real processes. The parser is sh, which runs the file that's named after
-# its address.
+# Checks --fail-fast with real processes.
 set -eu
-
-top=$PWD
-begin() { cd "$(mktemp -d "$top/case.XXXXXX")"; }
-
-# Runs the program, and checks its exit code and that it prints just what's on standard input.
-expect() {
-  expected_code=$1
-  shift
-  cat > expected
-  code=0
-  "$PROGRAM" "$@" > out 2> err || code=$?
-  diff expected out
-  [ "$code" = "$expected_code" ] || { echo "$*: exit code $code"; cat err; exit 1; }
-}
+. "$(dirname "$0")/helpers.sh"
 
 # A wrong answer ends the search.
 begin
 echo "exit 65" > 1
-expect 1 run --parser sh --addresses 1 --seed 1 --cases 1000 --fail-fast <<'END'
+expect_output 1 run --parser sh --addresses 1 --seed 1 --cases 1000 --fail-fast <<'END'
 seed 1
 tried 3 cases, 1 of them valid, and stopped with 997 untried
 FAILED: rejected a valid descriptor
@@ -45,7 +31,7 @@ cat findings/*.txt findings/*.log
 exit 65
 END
 : > empty
-expect 1 run --parser sh --addresses 1 --seed 1 --cases 1000000 --fail-fast <<'END'
+expect_output 1 run --parser sh --addresses 1 --seed 1 --cases 1000000 --fail-fast <<'END'
 seed 1
 tried 1 case, 0 of them valid, and stopped with 999,999 untried
 FAILED: crashed with exit code 3: Assertion n > N failed
@@ -56,7 +42,7 @@ addresses: 6 claimed = 0 configured + 6 released
 audit passed: 0 configured and 1 in the pool
 END
 
-expect 0 replay empty --parser sh --address 2 <<'END'
+expect_output 0 replay empty --parser sh --address 2 <<'END'
 seed-1-case-1.bin
 seed-1-case-1.log
 seed-1-case-1.txt
@@ -76,7 +62,7 @@ END
 # A failure on the last case leaves none untried.
 begin
 echo "exit 65" > 1
-expect 1 run --parser sh --addresses 1 --seed 1 --cases 3 --fail-fast <<'END'
+expect_output 1 run --parser sh --addresses 1 --seed 1 --cases 3 --fail-fast <<'END'
 seed 1
 tried 3 cases, 1 of them valid
 FAILED: rejected a valid descriptor
@@ -90,7 +76,7 @@ END
 # With no failure, every case and check is tried.
 begin
 echo "exit 65" > 1
-expect 0 run --parser sh --addresses 1 --seed 1 --cases 2 --fail-fast <<'END'
+expect_output 0 run --parser sh --addresses 1 --seed 1 --cases 2 --fail-fast <<'END'
 seed 1
 tried 2 cases, 0 of them valid
 tried 18 checks
@@ -105,7 +91,7 @@ cat > 1 <<'END'
 [ $(wc -c) -eq 6 ] && mkdir once 2>/dev/null && exit 3
 exit 65
 END
-expect 1 run --parser sh --addresses 1 --seed 1 --cases 10 --fail-fast <<'END'
+expect_output 1 run --parser sh --addresses 1 --seed 1 --cases 10 --fail-fast <<'END'
 seed 1
 tried 2 cases, 0 of them valid, and stopped with 8 untried
 FAILED: crashed with exit code 3 on a descriptor whose declared length isn't its byte count
@@ -122,7 +108,7 @@ cat > 1 <<'END'
 [ $(wc -c) -eq 6 ] && exec sleep 30
 exit 65
 END
-expect 1 run --parser sh --addresses 1 --seed 1 --cases 3 --timeout 1s --fail-fast <<'END'
+expect_output 1 run --parser sh --addresses 1 --seed 1 --cases 3 --timeout 1s --fail-fast <<'END'
 seed 1
 tried 2 cases, 0 of them valid, and stopped with 1 untried
 FAILED: hung on a descriptor whose declared length isn't its byte count
@@ -137,15 +123,12 @@ END
 begin
 echo "exit 65" > 1
 : > empty
-expect 2 replay empty --parser sh --fail-fast < /dev/null
-grep -q -- --fail-fast err
+expect_output 2 replay empty --parser sh --fail-fast < /dev/null
+expect_match --fail-fast err
 
 # A failure is heard while the other parsers are being started, long before there are 127.
 begin
-code=0
-"$PROGRAM" run --parser false --seed 1 -j 127 --addresses 127 --timeout 60s --fail-fast > out ||
-  code=$?
-[ "$code" = 1 ]
-tried=$(sed -n 's/^tried \([0-9]*\) case.*/\1/p' out)
-[ "$tried" -lt 127 ] || { cat out; exit 1; }
-grep -q ", and stopped with $((1000 - tried)) untried$" out
+expect_exit 1 run --parser false --seed 1 -j 127 --addresses 127 --timeout 60s --fail-fast
+tried=$(tried_cases)
+[ "$tried" -lt 127 ] || fail "the bus was filled"
+expect_match ", and stopped with $((1000 - tried)) untried$"

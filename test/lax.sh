@@ -2,24 +2,19 @@
 # Checks that a parser fails if it ignores one of the format's rules. Each is the example parser
 # with one edit.
 set -eu
+. "$(dirname "$0")/helpers.sh"
 
-if ! command -v cc > /dev/null; then
-  echo "there is no C compiler" > "$SKIP_FILE"
-  exit 0
-fi
-
-source=$(dirname "$0")/../examples/parser.c
+need cc
 
 # Builds the example parser with this edit, and expects it to configure a descriptor with this flaw.
 # A third argument gives it more cases, for a rule that no check tries and that few cases do.
 expect_caught() {
-  sed "$1" "$source" > lax.c
-  if cmp -s lax.c "$source"; then echo "$1 changed nothing"; exit 1; fi
+  echo "trying $1"
+  sed "$1" "$example_parser" > lax.c
+  if cmp -s lax.c "$example_parser"; then fail "that edit changed nothing"; fi
   cc -o lax lax.c
-  code=0
-  "$PROGRAM" run --parser ./lax --seed 1 --cases "${3:-100}" --timeout 60s > out || code=$?
-  [ "$code" = 1 ] && grep -q "^FAILED: configured a descriptor $2" out ||
-    { echo "$1: exit code $code"; cat out; exit 1; }
+  expect_exit 1 run --parser ./lax --seed 1 --cases "${3:-100}" --timeout 60s
+  expect_match "^FAILED: configured a descriptor $2"
 }
 
 misplaced="with a record where its kind may not be"

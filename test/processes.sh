@@ -1,11 +1,9 @@
 #!/bin/sh
 # Checks with real processes that no address is shared, and that no parser outlives its attach.
 set -eu
+. "$(dirname "$0")/helpers.sh"
 
-if ! command -v flock > /dev/null; then
-  echo "there is no flock" > "$SKIP_FILE"
-  exit 0
-fi
+need flock
 
 # This parser locks its address, and leaves a process behind that holds the lock too. Depending on
 # the descriptor's size, it then configures, rejects, crashes or hangs.
@@ -23,46 +21,36 @@ END
 chmod +x parser
 
 expect_nothing_shared_or_left() {
-  [ ! -e shared ] || { echo "these addresses were shared: $(cat shared)"; exit 1; }
-  for lock in lock-*; do
-    flock -n "$lock" true || { echo "a process still holds $lock"; exit 1; }
-  done
-  grep -q "^audit passed" out || { cat out; exit 1; }
+  [ ! -e shared ] || fail "these addresses were shared: $(cat shared)"
+  for lock in lock-*; do flock -n "$lock" true || fail "a process still holds $lock"; done
+  expect_match "^audit passed"
 }
 
-code=0
-HANGS_BELOW=4 "$PROGRAM" run --parser ./parser --seed 1 --cases 60 -j 8 --addresses 5 \
-  --timeout 1s > out || code=$?
-[ "$code" = 1 ]
-grep -q "^FAILED: hung" out
-grep -q "^FAILED: crashed with signal 11" out
+export HANGS_BELOW=4
+expect_exit 1 run --parser ./parser --seed 1 --cases 60 -j 8 --addresses 5 --timeout 1s
+expect_match "^FAILED: hung"
+expect_match "^FAILED: crashed with signal 11"
 expect_nothing_shared_or_left
 
 # SIGTERM, while four parsers hang.
 : > hanging
-HANGS_BELOW=65536 "$PROGRAM" run --parser ./parser --seed 1 --cases 4 --timeout 60s > out 2> err &
-fuzzer=$!
-for _ in $(seq 300); do
-  [ "$(wc -l < hanging)" -lt 4 ] || break
-  sleep 0.1
-done
+HANGS_BELOW=65536
+four_are_hanging() { [ "$(wc -l < hanging)" -ge 4 ]; }
+start_busfuzz run --parser ./parser --seed 1 --cases 4 --timeout 60s
+wait_until four_are_hanging
 kill -TERM "$fuzzer"
-code=0
-wait "$fuzzer" || code=$?
-[ "$code" = 143 ]
-grep -qx "addresses: 4 claimed = 0 configured + 4 released" out
+attempt wait "$fuzzer"
+expect_code 143
+expect_line "addresses: 4 claimed = 0 configured + 4 released"
 expect_nothing_shared_or_left
 
 # The parser disappears while the bus is being filled, as in a rebuild. The copies that had crashed
 # by then are counted and saved. That's about 63, but on a busy machine some may still be running.
 printf '#!/bin/sh\n[ $1 = 63 ] && rm p\nexit 3\n' > p
 chmod +x p
-code=0
-"$PROGRAM" run --parser ./p --seed 1 -j 127 --addresses 127 --timeout 60s -o rebuilt > out 2> err ||
-  code=$?
-[ "$code" = 2 ]
-grep -qx "busfuzz: can't run the parser: no such file or folder" err
-tried=$(sed -n 's/^tried \([0-9]*\) case.*/\1/p' out)
-[ "$tried" -ge 32 ] || { cat out; exit 1; }
+expect_exit 2 run --parser ./p --seed 1 -j 127 --addresses 127 --timeout 60s -o rebuilt
+expect_line "busfuzz: can't run the parser: no such file or folder" err
+tried=$(tried_cases)
+[ "$tried" -ge 32 ] || fail "crashes were lost"
 [ "$(awk '/^  [0-9]+ case/ { sum += $1 } END { print sum }' out)" = "$tried" ]
 [ "$(ls rebuilt/*.bin | wc -l)" -eq "$(grep -c "^FAILED" out)" ]

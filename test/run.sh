@@ -1,35 +1,15 @@
 #!/bin/sh
-# Runs the built program, $PROGRAM, on the example parser, which was written from the format's
-# description and shares no code with the labels. It runs in an empty folder.
+# Runs the built program on the example parser, which was written from the format's description and
+# shares no code with the labels.
 set -eu
+. "$(dirname "$0")/helpers.sh"
 
-if ! command -v cc > /dev/null; then
-  echo "there is no C compiler" > "$SKIP_FILE"
-  exit 0
-fi
-
-source=$(dirname "$0")/../examples/parser.c
-cc -o correct "$source"
-cc -DBUGGY -o buggy "$source"
-
-# Runs the program, saves what it prints in the file out, and checks its exit code.
-expect_exit() {
-  expected_code=$1
-  shift
-  code=0
-  "$PROGRAM" "$@" > out 2> err || code=$?
-  [ "$code" = "$expected_code" ] || { echo "$*: exit code $code"; cat out err; exit 1; }
-}
-
-expect_line() {
-  grep -qxF -- "$1" out || { echo "expected '$1' in:"; cat out; exit 1; }
-}
+need cc
+cc -o correct "$example_parser"
+cc -DBUGGY -o buggy "$example_parser"
 
 # The rest of the line depends on the C library.
-expect_assertion() {
-  grep -q "^FAILED: crashed with signal 6: .*Assertion .*characters <= N" out ||
-    { cat out; exit 1; }
-}
+expect_assertion() { expect_match "^FAILED: crashed with signal 6: .*Assertion .*characters <= N"; }
 
 # The correct parser agrees with every label, with the whole pool in use at once.
 expect_exit 0 run --parser ./correct --seed 1 --cases 5000 -j 127 --addresses 127 --timeout 60s
@@ -47,8 +27,8 @@ expect_assertion
 expect_line "FAILED: configured a descriptor whose declared length isn't its byte count"
 expect_line "3 findings"
 [ "$(wc -c < findings/seed-1-case-13.bin)" -eq 9 ]
-grep -q "Assertion .*characters <= 32" findings/seed-1-case-10.log
-grep -qx "label: a valid descriptor" findings/seed-1-case-10.txt
+expect_match "Assertion .*characters <= 32" findings/seed-1-case-10.log
+expect_line "label: a valid descriptor" findings/seed-1-case-10.txt
 for note in findings/*.txt; do
   expect_exit 1 replay "${note%.txt}.bin" --parser ./buggy --timeout 2s
   expect_line "FAILED: $(sed -n 's/^failure: //p' "$note")"
@@ -62,7 +42,7 @@ expect_assertion
 
 # A parser inside the folder for findings is refused, with the reason (see NOTES.md).
 expect_exit 2 run --parser ./correct --cases 5 --out .
-grep -q "Move it out of the writable folder" err
+expect_match "Move it out of the writable folder" err
 
 # The parser stops reading long before the end of this.
 head -c 50000000 /dev/zero > huge

@@ -1,21 +1,7 @@
 #!/bin/sh
-# Checks with real processes how crashes are told apart. The parser is sh, which runs the file
-# that's named after its address.
+# Checks with real processes how crashes are told apart.
 set -eu
-
-top=$PWD
-begin() { cd "$(mktemp -d "$top/case.XXXXXX")"; }
-
-# Runs the program, and checks its exit code and that it prints just what's on standard input.
-expect() {
-  expected_code=$1
-  shift
-  cat > expected
-  code=0
-  "$PROGRAM" "$@" > out 2> err || code=$?
-  diff expected out
-  [ "$code" = "$expected_code" ] || { echo "$*: exit code $code"; cat err; exit 1; }
-}
+. "$(dirname "$0")/helpers.sh"
 
 # Two bugs with one exit code are two findings, each with its log.
 begin
@@ -27,7 +13,7 @@ if [ $n -ge 16 ]; then at="p.c:61 in parse_record"; else at="p.c:34 in parse_utf
 echo "SUMMARY: AddressSanitizer: heap-buffer-overflow $at" >&2
 exit 1
 END
-expect 1 run --parser sh --seed 1 --cases 4 --addresses 1 <<'END'
+expect_output 1 run --parser sh --seed 1 --cases 4 --addresses 1 <<'END'
 seed 1
 tried 4 cases, 1 of them valid
 FAILED: crashed with exit code 1: SUMMARY: AddressSanitizer: heap-buffer-overflow p.c:61 in parse_record
@@ -46,7 +32,7 @@ cat > /dev/null
 cat findings/seed-1-case-1.log findings/seed-1-case-1.txt findings/seed-1-case-2.log
 exit 65
 END
-expect 0 replay findings/seed-1-case-1.bin --parser sh --address 2 <<'END'
+expect_output 0 replay findings/seed-1-case-1.bin --parser sh --address 2 <<'END'
 ERROR: read 16 bytes
 SUMMARY: AddressSanitizer: heap-buffer-overflow p.c:61 in parse_record
 failure: crashed with exit code 1: SUMMARY: AddressSanitizer: heap-buffer-overflow p.c:61 in parse_record
@@ -73,7 +59,7 @@ else
 fi
 exit 101
 END
-expect 1 run --parser sh --seed 1 --cases 4 --addresses 1 <<'END'
+expect_output 1 run --parser sh --seed 1 --cases 4 --addresses 1 <<'END'
 seed 1
 tried 4 cases, 1 of them valid
 FAILED: crashed with exit code 101: thread 'main' (N) panicked at utf8.rs:7:12: len N at N
@@ -98,7 +84,7 @@ echo "Assertion failed" >&2
 [ $n = 6 ] && kill -ABRT $$
 exit 3
 END
-expect 1 run --parser sh --seed 1 --cases 5 --addresses 1 <<'END'
+expect_output 1 run --parser sh --seed 1 --cases 5 --addresses 1 <<'END'
 seed 1
 tried 5 cases, 1 of them valid
 FAILED: configured a descriptor with a record that runs past the end of its parent
@@ -129,7 +115,7 @@ line=7
 echo "p.c:$line: Assertion failed" >&2
 exit 3
 END
-expect 1 run --parser sh --seed 1 --cases 4 --addresses 1 <<'END'
+expect_output 1 run --parser sh --seed 1 --cases 4 --addresses 1 <<'END'
 seed 1
 tried 4 cases, 1 of them valid
 FAILED: crashed with exit code 3: p.c:7: Assertion failed
@@ -151,7 +137,7 @@ echo "Assertion a" >&2
 if [ $n = 30 ]; then head -c 65524 /dev/zero >&2; else head -c 65525 /dev/zero >&2; fi
 exit 3
 END
-expect 1 run --parser sh --seed 1 --cases 2 --addresses 1 <<'END'
+expect_output 1 run --parser sh --seed 1 --cases 2 --addresses 1 <<'END'
 seed 1
 tried 2 cases, 0 of them valid
 FAILED: crashed with exit code 3: Assertion a
@@ -178,11 +164,11 @@ printf 'p.c:4:1: runtime error: later' >&2
 kill -ILL $$
 END
 printf junk > d.bin
-expect 1 replay d.bin --parser sh <<'END'
+expect_output 1 replay d.bin --parser sh <<'END'
 read it
 FAILED: crashed with signal 4: p.c:3:9: runtime error: caf???-N + N.N in uint16_t
 END
-grep -q later err
+expect_match later err
 
 # Markers replace the usual ones, and their order counts.
 begin
@@ -196,7 +182,7 @@ if [ $n -ge 20 ]; then
 fi
 exit 1
 END
-expect 1 run --parser sh --seed 1 --cases 2 --addresses 1 \
+expect_output 1 run --parser sh --seed 1 --cases 2 --addresses 1 \
   --marker ' in parse_' --marker ' in memcpy' <<'END'
 seed 1
 tried 2 cases, 0 of them valid
@@ -217,7 +203,7 @@ cat > 1 <<'END'
 printf 'cafe 1\ncaf\351 2\n' >&2
 exit 1
 END
-expect 1 replay 1 --parser sh --marker "$(printf 'caf\351')" <<'END'
+expect_output 1 replay 1 --parser sh --marker "$(printf 'caf\351')" <<'END'
 FAILED: crashed with exit code 1: caf? N
 END
 
@@ -227,7 +213,7 @@ cat > 1 <<'END'
 echo "15:57:$(wc -c) Assertion failed at p.c:33:7" >&2
 exit 3
 END
-expect 1 run --parser sh --addresses 1 --seed 1 --cases 2 <<'END'
+expect_output 1 run --parser sh --addresses 1 --seed 1 --cases 2 <<'END'
 seed 1
 tried 2 cases, 0 of them valid
 FAILED: crashed with exit code 3: N:N:N Assertion failed at p.c:33:7

@@ -2,11 +2,9 @@
 # Checks with real processes that one which outlives its kill never shares its address, and
 # that the audit doesn't pass while it's running.
 set -eu
+. "$(dirname "$0")/helpers.sh"
 
-if ! command -v flock > /dev/null || ! command -v cc > /dev/null; then
-  echo "there is no flock, or no C compiler" > "$SKIP_FILE"
-  exit 0
-fi
+need flock cc
 
 # `hold PID SECONDS` keeps a process from dying for that long, as a stuck driver would.
 cc -x c -o hold - <<'END'
@@ -36,18 +34,16 @@ chmod +x parser
 # Fuzzes with one address. The process that $1 names in the file pid is held for $2 seconds.
 fuzz() {
   rm -rf first pid held shared
-  FIRST=$1 "$PROGRAM" run --parser ./parser --seed 1 --cases 2 --addresses 1 --timeout 2s \
-    > out 2> err &
-  fuzzer=$!
-  for _ in $(seq 600); do [ ! -s pid ] || break; sleep 0.05; done
+  export FIRST="$1"
+  start_busfuzz run --parser ./parser --seed 1 --cases 2 --addresses 1 --timeout 2s
+  wait_until test -s pid
   ./hold "$(cat pid)" "$2" &
   holder=$!
-  code=0
-  wait "$fuzzer" || code=$?
+  attempt wait "$fuzzer"
   kill "$holder" 2> /dev/null || true
   wait "$holder" 2> /dev/null || true
-  if [ -e refused ]; then echo "ptrace isn't allowed" > "$SKIP_FILE"; exit 0; fi
-  [ ! -e shared ] || { echo "$1: the address was shared"; cat out err; exit 1; }
+  [ ! -e refused ] || skip "ptrace isn't allowed"
+  [ ! -e shared ] || fail "$1: the address was shared"
   flock -w 30 lock-1 true
 }
 
@@ -61,31 +57,31 @@ expect_audit_fails_for() {
 
 # A parser that hangs and can't be killed stops the run.
 fuzz 'echo $$ > pid; exec sleep 100' 60
-[ "$code" = 2 ]
-grep -q "couldn't be killed" err
-grep -qx "0 findings" out
-grep -qx "addresses: 1 claimed = 0 configured + 1 released" out
+expect_code 2
+expect_match "couldn't be killed" err
+expect_line "0 findings"
+expect_line "addresses: 1 claimed = 0 configured + 1 released"
 expect_audit_fails_for 1
 
 # So does a process that a parser leaves behind, even if that parser answered in time.
 fuzz 'sleep 100 & echo $! > pid; until [ -e held ] || [ -e refused ]; do sleep 0.05; done' 60
-[ "$code" = 2 ]
-grep -q "process $(cat pid), .* couldn't be killed" err
-grep -q "^tried 1 case," out
+expect_code 2
+expect_match "process $(cat pid), .* couldn't be killed" err
+expect_match "^tried 1 case,"
 expect_audit_fails_for 1
 
 # One that's only slow to die is waited for, and the run goes on.
 fuzz 'echo $$ > pid; exec sleep 100' 5
-[ "$code" = 1 ]
-grep -q "^tried 2 cases" out
-grep -q "^audit passed" out
+expect_code 1
+expect_match "^tried 2 cases"
+expect_match "^audit passed"
 
 # So is a parser that kills the process that watches it, and leaves another running.
 fuzz 'sleep 2 & echo $! > pid; until [ -e held ] || [ -e refused ]; do sleep 0.05; done
   kill -KILL $PPID' 0
-[ "$code" = 1 ]
-grep -q "^tried 2 cases" out
-grep -q "^audit passed" out
+expect_code 1
+expect_match "^tried 2 cases"
+expect_match "^audit passed"
 
 # Another parser isn't blocked on its standard error meanwhile, so it doesn't seem to hang.
 cat > talker <<'END'
@@ -100,11 +96,9 @@ fi
 exit 65
 END
 chmod +x talker
-code=0
-"$PROGRAM" run --parser ./talker --seed 1 --cases 2 --timeout 4s -o talks > out 2> err || code=$?
-[ "$code" = 1 ]
-grep -qx "1 finding" out
-grep -q "^FAILED: crashed with signal 9" out
+expect_exit 1 run --parser ./talker --seed 1 --cases 2 --timeout 4s -o talks
+expect_line "1 finding"
+expect_match "^FAILED: crashed with signal 9"
 
 # A signal ends a run that has a finding and three parsers, of which one can't be killed.
 cat > stubborn <<'END'
@@ -115,18 +109,16 @@ exec sleep 100
 END
 chmod +x stubborn
 rm -f held
-"$PROGRAM" run --parser ./stubborn --seed 1 --cases 9 --jobs 3 --timeout 60s -o saved > out 2> err &
-fuzzer=$!
-for _ in $(seq 600); do [ -s pid-1 ] && [ -s pid-2 ] && [ -s pid-3 ] && break; sleep 0.05; done
+start_busfuzz run --parser ./stubborn --seed 1 --cases 9 --jobs 3 --timeout 60s -o saved
+for address in 1 2 3; do wait_until test -s "pid-$address"; done
 ./hold "$(cat pid-2)" 60 &
 holder=$!
-for _ in $(seq 600); do [ ! -e held ] || break; sleep 0.05; done
+wait_until test -e held
 kill -TERM "$fuzzer"
-code=0
-wait "$fuzzer" || code=$?
+attempt wait "$fuzzer"
 kill "$holder"
 wait "$holder" 2> /dev/null || true
-[ "$code" = 143 ]
-grep -qx "addresses: 4 claimed = 0 configured + 4 released" out
+expect_code 143
+expect_line "addresses: 4 claimed = 0 configured + 4 released"
 expect_audit_fails_for 1 2 3
 ls saved/seed-1-case-?.bin > /dev/null

@@ -1,20 +1,10 @@
 #!/bin/sh
-# Checks with real processes that suspending the fuzzer doesn't change its result. The parser is sh,
-# which runs the file that's named after its address.
+# Checks with real processes that suspending the fuzzer doesn't change its result.
 set -eu
+. "$(dirname "$0")/helpers.sh"
 
-top=$PWD
-begin() { cd "$(mktemp -d "$top/case.XXXXXX")"; }
-
-# Runs the program with its process ID in the file fuzzer, and checks its exit code and one line.
-expect() {
-  expected_code=$1 line=$2
-  shift 2
-  code=0
-  sh -c 'echo $$ > fuzzer; exec "$@"' sh "$PROGRAM" "$@" --parser sh > out 2> err || code=$?
-  [ "$code" = "$expected_code" ] && grep -q "^$line" out ||
-    { echo "$*: exit code $code"; cat out; tail -c 500 err; exit 1; }
-}
+# Runs the program with its process ID in the file fuzzer, so that its parser can suspend it.
+suspendable() { sh -c 'echo $$ > fuzzer; exec "$@"' sh "$PROGRAM" "$@" --parser sh > out 2> err; }
 
 # This parser is correct, but its first copy stops the fuzzer for longer than the timeout, and
 # meanwhile writes more than a pipe holds.
@@ -30,7 +20,9 @@ wait
 sleep 0.1
 exit 65
 END
-  expect 0 '\(0 findings\|passed\)' $command --timeout 2s
+  attempt suspendable $command --timeout 2s
+  expect_code 0
+  expect_match '^\(0 findings\|passed\)'
 done
 
 # A real hang is timed out, even if the fuzzer never runs for a whole timeout at a stretch.
@@ -45,6 +37,8 @@ done
 END
 # The parser may be killed just as it stops the fuzzer, so this resumes it too.
 (for _ in $(seq 60); do sleep 1; [ ! -e done ] || break; kill -CONT "$(cat fuzzer)" || true; done) &
-expect 1 "FAILED: hung" replay 1 --timeout 1s
+attempt suspendable replay 1 --timeout 1s
+expect_code 1
+expect_match "^FAILED: hung"
 : > done
 wait
