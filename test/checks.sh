@@ -111,3 +111,44 @@ FAILED: configured a descriptor with a record where its kind may not be
 addresses: 10 claimed = 2 configured + 8 released
 audit passed: 1 configured and 0 in the pool
 END
+
+# A check that's a fluke gives way to a later one, which keeps an earlier reproducer.
+begin
+cat > 1 <<'END'
+n=$(wc -c)
+[ $n = 5 ] && mkdir once 2>/dev/null && exit 3
+[ $n = 7 ] && exit 3
+exit 65
+END
+mkdir -p findings
+printf "an earlier reproducer" > findings/check-9.bin
+expect_output 1 run --parser sh --seed 1 --cases 1 --addresses 1 <<'END'
+seed 1
+tried 1 case, 0 of them valid
+tried 18 checks
+FAILED: crashed with exit code 3 on a descriptor with a record where its kind may not be
+  2 checks, such as check 9 at address 1, already minimal at 7 bytes
+  findings/check-9-2.bin
+1 finding
+addresses: 25 claimed = 0 configured + 25 released
+audit passed: 0 configured and 1 in the pool
+END
+
+# A hang stops the checks too, and has no signature.
+begin
+cat > 1 <<'END'
+[ $(wc -c) = 4 ] || exit 65
+echo "Assertion a" >&2
+exec sleep 30
+END
+expect_output 1 run --parser sh --seed 1 --cases 2 --addresses 1 --fail-fast <<'END'
+seed 1
+tried 2 cases, 0 of them valid
+tried 10 checks
+FAILED: hung on a descriptor with a record where its kind may not be
+  1 check, first check 10 at address 1, already minimal at 4 bytes
+  findings/check-10.bin
+1 finding
+addresses: 13 claimed = 0 configured + 13 released
+audit passed: 0 configured and 1 in the pool
+END
