@@ -11,6 +11,9 @@ import server/scenarios {
 import ./checks
 import ./descriptor
 import ./samples
+import ./scenes/results {
+  case_line, check_line, failures_in, log_of, noted, saved_files, tried_count,
+}
 
 // Plays the parsers under test. The one named "correct" has no bugs.
 fn parser(name: Str) -> u8 {
@@ -60,7 +63,7 @@ fn remark(bytes: [u8]) -> Text { "read {digest(bytes)}\r\n" }
 
 fn expect_log_is_of(file: Str) {
   bytes = read_file_bytes(file) else panic("{file} wasn't saved")
-  expect read_file(file.replace(".bin", ".log")) == remark(bytes)
+  expect log_of(file) == remark(bytes)
 }
 
 table Ending  | phrase: Str {
@@ -305,10 +308,6 @@ test "a correct parser has no findings, even with more good devices than address
   })
 }
 
-fn failures_in(output: Str) -> List<Str> {
-  output.lines().filter_map(line => line.strip_prefix("FAILED: ")).sorted()
-}
-
 test "crashes, hangs and wrong answers are all findings" with scenarios {
   with_tool(() => {
     buggy = run_command("run --parser buggy --seed 1 --cases 40")
@@ -343,10 +342,6 @@ test "the largest seed reaches the parser and the finding whole" with scenarios 
     expect read_file("findings/seed-{seed}-case-2.txt") is some(note)
       and note.contains("seed: {seed}\ncase: 2\n")
   })
-}
-
-fn saved_files(output: Str) -> List<Str> {
-  output.lines().map(line => line.trim()).filter(line => line.ends_with(".bin"))
 }
 
 test "a finding is saved as a minimal descriptor, with its seed" with scenarios {
@@ -655,7 +650,7 @@ test "however many parsers run and whenever they're stopped, each finding has it
     for file in saved_files(output) {
       replay = run_command("replay {file} --parser sanitized")
       expect replay.stdout == "FAILED: {noted(file, "failure")}\n"
-      expect read_file(file.replace(".bin", ".log")) == replay.stderr
+      expect log_of(file) == replay.stderr
     }
   })
 }
@@ -891,12 +886,6 @@ test "Ctrl-C saves what was found even if the parsers are slow to die" with scen
   })
 }
 
-// Returns the value on one line of the note beside a reproducer.
-fn noted(file: Str, key: Str) -> Text {
-  note = read_file(file.replace(".bin", ".txt")) else panic("{file} has no note")
-  copy note.lines().filter_map(line => line.strip_prefix("{key}: "))[0]
-}
-
 test "whenever a run is stopped, the parser has crashed as noted on each reproducer"
     with scenarios {
   with_tool(() => {
@@ -928,7 +917,7 @@ test "whatever fails, no address leaks, and what was reported as saved lasts" wi
       expect noted(file, "hex") == codec.hex(bytes)
 
       // Any other failure is the simulation's, which may end a parser before it has said anything.
-      log = read_file(file.replace(".bin", ".log")) else panic("{file} has no log")
+      log = log_of(file)
       expect log == remark(bytes) or (log == "" and not noted(file, "failure").contains("code 70"))
     }
 
@@ -944,8 +933,6 @@ test "whatever fails, no address leaks, and what was reported as saved lasts" wi
     }
   })
 }
-
-fn case_line(output: Str) -> Text { copy output.lines()[1] }
 
 test "only run takes --fail-fast, and with no value" with scenarios {
   with_tool(() => {
@@ -1070,7 +1057,7 @@ test "however parsers overtake each other, --fail-fast is like asking for the ca
   with_tool(() => {
     run = "run --parser sluggish --seed {seed} --jobs {jobs}"
     fast = run_command("{run} --cases 30 --fail-fast")
-    tried = case_line(fast.stdout).split(' ').get(1)?.to_int() else panic("{fast.stdout}")
+    tried = tried_count(case_line(fast.stdout))
     plain = run_command("{run} --cases {tried}")
     counts = case_line(plain.stdout)
 
@@ -1079,7 +1066,7 @@ test "however parsers overtake each other, --fail-fast is like asking for the ca
       expect tried == 30 and case_line(fast.stdout) == counts and fast.exit_code == 1
       expect failures_in(fast.stdout) == failures_in(plain.stdout)
       expect saved_files(fast.stdout) == ["findings/check-13.bin"]
-      checked = fast.stdout.lines()[2].split(' ').get(1)?.to_int() else panic("{fast.stdout}")
+      checked = tried_count(check_line(fast.stdout))
       expect fast.stdout.contains(
         "  {(checked - 12).with_noun("check", "checks")}, first check 13 "
       )
@@ -1173,8 +1160,8 @@ test "whichever check a parser fails, so does the run" (
     expect_log_is_of(file)
 
     expect case_line(result.stdout) == "tried 3 cases, 1 of them valid"
-    line = result.stdout.lines()[2]
-    tried = line.split(' ').get(1)?.to_int() else panic("{line}")
+    line = check_line(result.stdout)
+    tried = tried_count(line)
     expect line == "tried {tried.with_noun("check", "checks")}"
     expect if not is_fast {
       tried == 18
@@ -1213,7 +1200,7 @@ test "if the checks are cut off, those that ended count, and the run doesn't pas
     expect process.wait_for_exit(20s) == if is_signaled { 130 } else { 2 }
 
     output = process.stdout()
-    expect output.lines()[2] == "tried 2 checks" and output.contains("audit passed")
+    expect check_line(output) == "tried 2 checks" and output.contains("audit passed")
     expect saved_files(output).size == findings
     expect (read_file_bytes("findings/check-2.bin") == checks.descriptors[1]) == (findings == 1)
   })
