@@ -1,193 +1,46 @@
 // These tests run the real main on a simulated machine.
 import codec
 import exec
-import sha256
 import tasks
 import unix { Stderr }
 import server/scenarios {
   CommandResult, check_concurrent, power_loss, read_file, read_file_bytes, run_command,
   start_command, write_file,
 }
-import ./checks
 import ./descriptor
 import ./samples
 import ./scenes/results {
   case_line, check_line, failures_in, log_of, noted, saved_files, tried_count,
 }
-
-// Plays the parsers under test. The one named "correct" has no bugs.
-fn parser(name: Str) -> u8 {
-  bytes = io.read_stdin() catch _ { return 74 }  // A simulation fails the parser's reads too.
-  label = descriptor.label(bytes)
-  if name is "erratic" | "flaky" | "fussy" | "gullible" | "two-faced" { say(remark(bytes)) }
-  match (name, label) {
-    ("lenient", :wrong_length) => 0
-    ("strict", _) => 65
-    ("gullible", _) => 0
-    ("brittle", _) if bytes.size >= 28 => 3
-    ("fussy", _) if bytes == generator.generate(1, 2).bytes => 70
-    ("picky", _) if bytes == generator.generate(u64.max_value(), 2).bytes => 70
-    ("third", _) if Env.args()[0] == "3" => 70
-    ("buggy", :bad_utf8) => 70
-    ("buggy", :too_deep) => {
-      _ = tasks.sleep(24h)
-      0
-    }
-    ("erratic", _) => crash_erratically(bytes)
-    ("drowsy", _) if bytes.size >= 20 => 3
-    ("drowsy", _) if bytes.size == 12 => end_by(:hanging)
-    ("two-faced", _) => end_by(planned_ending(if bytes.size >= 20 { "long" } else { "short" }))
-    ("sanitized", _) if bytes.size >= 12 => overflow(bytes)
-    ("asserting", _) if is_planned_crash(bytes) => {
-      say("p.c:7: Assertion failed on {bytes.size} bytes\n")
-      3
-    }
-    ("staggered", _) => end_by_address()
-    ("sluggish", _) => {
-      _ = tasks.sleep(100ms * (1 + bytes.size % 7))
-      if label is :valid | :wrong_count | :bad_utf8 { 0 } else { 65 }
-    }
-    ("counting", _) => count_copies()
-    ("flaky", _) if is_planned_crash(bytes) => 3
-    (_, :valid) => 0
-    else => 65
-  }
+import ./scenes/planned_crashes { Crash, crash_as_planned, is_planned_crash, plan_crash }
+import ./scenes/stock_parsers {
+  case_bytes, check_bytes, crash_only_on, digest, expect_log_is_of, hang, own_address,
+  play_stock_parser, remark, right_answer, say,
 }
 
-fn say(text: Str) {
-  while Stderr.write(text.bytes) is not :done {}  // A simulation fails the parser's writes too.
+// Runs the scene on a machine that has the fuzzer and the stock parsers.
+pub fn with_tool(scene: fn()) {
+  with_parser(_ => panic("this test has no parser of its own"), scene)
 }
 
-// What some of those parsers write first. No two descriptors share one.
-fn remark(bytes: [u8]) -> Text { "read {digest(bytes)}\r\n" }
-
-fn expect_log_is_of(file: Str) {
-  bytes = read_file_bytes(file) else panic("{file} wasn't saved")
-  expect log_of(file) == remark(bytes)
-}
-
-table Ending  | phrase: Str {
-  configuring | "configured"
-  exiting_3   | "crashed with exit code 3 on"
-  exiting_4   | "crashed with exit code 4 on"
-  aborting    | "crashed with signal 6 on"
-  faulting    | "crashed with signal 11 on"
-  hanging     | "hung on"
-}
-
-fn end_by(ending: Ending) -> u8 {
-  match ending {
-    :configuring => {}
-    :exiting_3 => return 3
-    :exiting_4 => return 4
-    :aborting => Signals.exit_with_signal(:abrt)
-    :faulting => Signals.exit_with_signal(:segv)
-    :hanging => _ = tasks.sleep(24h)
-  }
-
-  0
-}
-
-fn planned_ending(name: Str) -> Ending {
-  plan = io.read_text("plans/{name}") catch e { panic("{e}") }
-  Ending.from_name(plan) else panic("{plan} isn't an ending")
-}
-
-// Crashes at address 2 while it's still busy rejecting at 1, and hangs at any other.
-fn end_by_address() -> u8 {
-  (delay, code): (Duration, u8) = match Env.args()[0] {
-    "1" => (2s, 65)
-    "2" => (1s, 3)
-    else => (24h, 0)
-  }
-
-  _ = tasks.sleep(delay)
-  code
-}
-
-// Configures anything, slowly. It records under crowds/ how many copies were running as it began.
-fn count_copies() -> u8 {
-  marker: Path = "running/at-{Env.args()[0]}"
-  {
-    io.make_folders("running")
-    io.make_folders("crowds")
-    io.save(marker, "")
-    io.save("crowds/{io.list_names("running").count(name => name.starts_with("at-"))}", "")
-    _ = tasks.sleep(200ms)
-    io.remove(marker)
-  } catch e {
-    panic("{e}")
-  }
-
-  0
-}
-
-fn largest_crowd() -> Int? {
-  List.filled_by(9, size => size).last_where(size => read_file("crowds/{size}") is not none)
-}
-
-// Crashes in two ways, and takes longer on some descriptors so that its copies overtake each other.
-// It records each crash under crashes/.
-fn crash_erratically(bytes: [u8]) -> u8 {
-  sum = bytes.sum(byte => Int(byte))
-  _ = tasks.sleep(100ms * (1 + sum % 7))
-  if sum % 3 == 0 {
-    return if descriptor.label(bytes) is :valid { 0 } else { 65 }
-  }
-
-  code = u8(70 + sum % 3)
-  io.save("crashes/{crash_name(code, Env.args()[0], bytes)}", "") catch e { panic("{e}") }
-  code
-}
-
-// Always exits with 1, but has three bugs, and is silent on one. Its copies overtake each other.
-fn overflow(bytes: [u8]) -> u8 {
-  say(remark(bytes))
-  _ = tasks.sleep(10ms * (1 + bytes.sum(byte => Int(byte)) % 7))
-  if bytes.size >= 40 {
-    say("SUMMARY: AddressSanitizer: SEGV p.c:{if bytes.size >= 100 { 61 } else { 34 }}")
-  }
-
-  1
-}
-
-fn crash_name(code: u8, address: Str, bytes: [u8]) -> Text {
-  "{code}-at-{address}-on-{digest(bytes)}"
-}
-
-fn digest(bytes: [u8]) -> Text { codec.hex(sha256.sha256(bytes)) }
-
-// A real crash comes again, but only at the address where it first came.
-type Crash = fluke | real
-
-// Has the parser named "flaky" crash on one case, and on none of its cuts.
-fn plan_crash(seed: u64, number: CaseNumber, crash: Crash) {
-  write_file("plans/{digest(generator.generate(seed, number).bytes)}", crash.name)
-}
-
-fn is_planned_crash(bytes: [u8]) -> Bool {
-  file: Path = "plans/{digest(bytes)}"
-  here = "at {Env.args()[0]}"
-  {
-    if not io.exists(file) { return false }
-    plan = io.read_text(file)
-    if plan == "fluke" { io.remove(file) }
-    if plan == "real" { io.save(file, here) }
-    Crash.from_name(plan) is not none or plan == here
-  } catch e {
-    panic("{e}")
-  }
-}
-
-fn with_tool(scene: fn()) {
-  scenarios.run(main, autostart: false, other_programs: parser, scene)
+// The same, but `--parser custom` runs `parser`, which takes a descriptor and returns an exit code.
+pub fn with_parser(parser: concurrent fn([u8]) -> u8, scene: fn()) {
+  scenarios.run(
+    main,
+    autostart: false,
+    other_programs: name => {
+      bytes = io.read_stdin() catch _ { return 74 }  // A simulation fails the parser's reads too.
+      if name == "custom" { parser(bytes) } else { play_stock_parser(name, bytes) }
+    },
+    scene,
+  )
 }
 
 test "generate writes a case's bytes" with scenarios {
   with_tool(() => {
     process = start_command("generate 18446744073709551615 3")
     expect process.wait_for_exit(1m) == 0
-    expect process.stdout_bytes() == generator.generate(u64.max_value(), 3).bytes
+    expect process.stdout_bytes() == case_bytes(u64.max_value(), 3)
   })
 }
 
@@ -215,7 +68,7 @@ test "an empty marker is refused" with scenarios {
 
 test "markers replace the usual ones in a run and in a replay" with scenarios {
   with_tool(() => {
-    write_file("x", generator.generate(1, 1).bytes)
+    write_file("x", case_bytes(1, 1))
     report = "Assertion failed\n--> a, b\nin c"
     Exec.register("noisy", exec.Script { steps: [:read_to_end, :stderr(report)], code: 1 })
     (markers, heading) = each(
@@ -256,12 +109,12 @@ test "replay says whether the parser did right" with scenarios {
     write_file("deep", samples.device([samples.nested(8, samples.endpoint())]))
     expect run_command("replay good --parser correct")
       == CommandResult { stdout: "passed: configured a valid descriptor\n" }
-    expect run_command("replay good --parser strict")
+    expect run_command("replay good --parser rejects_all")
       == CommandResult { exit_code: 1, stdout: "FAILED: rejected a valid descriptor\n" }
     expect run_command("replay cut --parser correct").exit_code == 0
-    expect run_command("replay cut --parser lenient").stdout
+    expect run_command("replay cut --parser ignores_length").stdout
       == "FAILED: configured a descriptor whose declared length isn't its byte count\n"
-    expect run_command("replay deep --parser buggy --address 127").stdout
+    expect run_command("replay deep --parser crashes_or_hangs --address 127").stdout
       == "FAILED: hung on a descriptor whose records nest too deeply\n"
   })
 }
@@ -310,43 +163,47 @@ test "a correct parser has no findings, even with more good devices than address
 
 test "crashes, hangs and wrong answers are all findings" with scenarios {
   with_tool(() => {
-    buggy = run_command("run --parser buggy --seed 1 --cases 40")
+    buggy = run_command("run --parser crashes_or_hangs --seed 1 --cases 40")
     expect buggy.exit_code == 1 and buggy.stdout.contains("audit passed")
     expect failures_in(buggy.stdout) == [
       "crashed with exit code 70 on a descriptor with a string that isn't UTF-8",
       "hung on a descriptor whose records nest too deeply",
     ]
-    expect failures_in(run_command("run --parser lenient --seed 1 --cases 40").stdout)
+    expect failures_in(run_command("run --parser ignores_length --seed 1 --cases 40").stdout)
       == ["configured a descriptor whose declared length isn't its byte count"]
-    expect failures_in(run_command("run --parser strict --seed 1 --cases 40").stdout)
+    expect failures_in(run_command("run --parser rejects_all --seed 1 --cases 40").stdout)
       == ["rejected a valid descriptor"]
   })
 }
 
 test "a run without a seed prints one that repeats it" with scenarios {
   with_tool(() => {
-    first = run_command("run --parser lenient --cases 20 --jobs 1")
-    expect run_command("run --parser lenient --cases 20 --jobs 1 --{first.stdout.lines()[0]}")
-      == first
+    first = run_command("run --parser ignores_length --cases 20 --jobs 1")
+    expect run_command(
+      "run --parser ignores_length --cases 20 --jobs 1 --{first.stdout.lines()[0]}"
+    ) == first
     expect run_command("run --parser correct --cases 1").stdout.lines()[0]
       != first.stdout.lines()[0]
   })
 }
 
 test "the largest seed reaches the parser and the finding whole" with scenarios {
-  with_tool(() => {
-    seed = u64.max_value()
-    output = run_command("run --parser picky --seed {seed} --cases 2").stdout
-    expect output.starts_with("seed {seed}\n")
-    expect read_file_bytes("findings/seed-{seed}-case-2.bin") == generator.generate(seed, 2).bytes
-    expect read_file("findings/seed-{seed}-case-2.txt") is some(note)
-      and note.contains("seed: {seed}\ncase: 2\n")
-  })
+  with_parser(
+    bytes => crash_only_on(case_bytes(u64.max_value(), 2), bytes),
+    () => {
+      seed = u64.max_value()
+      output = run_command("run --parser custom --seed {seed} --cases 2").stdout
+      expect output.starts_with("seed {seed}\n")
+      expect read_file_bytes("findings/seed-{seed}-case-2.bin") == case_bytes(seed, 2)
+      expect read_file("findings/seed-{seed}-case-2.txt") is some(note)
+        and note.contains("seed: {seed}\ncase: 2\n")
+    },
+  )
 }
 
 test "a finding is saved as a minimal descriptor, with its seed" with scenarios {
   with_tool(() => {
-    result = run_command("run --parser buggy --seed 1 --cases 40 --jobs 1 --out out/a")
+    result = run_command("run --parser crashes_or_hangs --seed 1 --cases 40 --jobs 1 --out out/a")
     expect result.stdout == """
       seed 1
       tried 40 cases, 12 of them valid
@@ -380,21 +237,43 @@ test "a finding is saved as a minimal descriptor, with its seed" with scenarios 
 
 test "each reproducer fails again in the same way" with scenarios {
   with_tool(() => {
-    name = each("buggy", "lenient", "strict")
+    name = each("crashes_or_hangs", "ignores_length", "rejects_all")
     output = run_command("run --parser {name} --seed 2 --cases 60").stdout
     replays = saved_files(output).map(file => run_command("replay {file} --parser {name}").stdout)
     expect replays.size > 0 and failures_in(replays.join("")) == failures_in(output)
   })
 }
 
-// Fuzzes a parser that ends in this way on case 1, and on its cuts down to 20 bytes. Checks the
-// finding, and returns the audit's lines.
-fn expect_shrunk_to_20_bytes(name: Str, ending: Ending) -> Text {
+table Ending  | phrase: Str {
+  configuring | "configured"
+  exiting_3   | "crashed with exit code 3 on"
+  exiting_4   | "crashed with exit code 4 on"
+  aborting    | "crashed with signal 6 on"
+  faulting    | "crashed with signal 11 on"
+  hanging     | "hung on"
+}
+
+fn end_by(ending: Ending) -> u8 {
+  match ending {
+    :configuring => {}
+    :exiting_3 => return 3
+    :exiting_4 => return 4
+    :aborting => Signals.exit_with_signal(:abrt)
+    :faulting => Signals.exit_with_signal(:segv)
+    :hanging => return hang()
+  }
+
+  0
+}
+
+// Fuzzes the test's parser, which ends in this way on case 1 and on its cuts down to 20 bytes.
+// Checks the finding, and returns the audit's lines.
+fn expect_shrunk_to_20_bytes(ending: Ending) -> Text {
   failure =
     "FAILED: {ending.phrase} a descriptor with a record that runs past the end of its parent"
-  result = run_command("run --parser {name} --seed 1 --cases 1 --addresses 1")
+  result = run_command("run --parser custom --seed 1 --cases 1 --addresses 1")
   expect result.exit_code == 1
-  expect run_command("replay findings/seed-1-case-1.bin --parser {name}").stdout == "{failure}\n"
+  expect run_command("replay findings/seed-1-case-1.bin --parser custom").stdout == "{failure}\n"
   result.stdout.strip_prefix("""
     seed 1
     tried 1 case, 0 of them valid
@@ -413,27 +292,37 @@ const all_57_released = """
 
   """
 
+fn crash_on_20_bytes_and_hang_on_12(bytes: [u8]) -> u8 {
+  if bytes.size >= 20 { 3 } else if bytes.size == 12 { hang() } else { right_answer(bytes) }
+}
+
 test "a crash isn't shrunk into a hang" with scenarios {
-  with_tool(() => {
-    expect expect_shrunk_to_20_bytes("drowsy", :exiting_3) == all_57_released
+  with_parser(crash_on_20_bytes_and_hang_on_12, () => {
+    expect expect_shrunk_to_20_bytes(:exiting_3) == all_57_released
   })
 }
 
+fn end_by_size(long: Ending, short: Ending, bytes: [u8]) -> u8 {
+  say(remark(bytes))
+  end_by(if bytes.size >= 20 { long } else { short })
+}
+
 test "no way of failing is shrunk into another" with scenarios {
-  with_tool(() => {
-    (long, short) = (each(Ending.all), each(Ending.all))
-    if long == short { return }
-    write_file("plans/long", long.name)
-    write_file("plans/short", short.name)
-    audit = expect_shrunk_to_20_bytes("two-faced", long)
-    expect_log_is_of("findings/seed-1-case-1.bin")
-    if long != :configuring and short != :configuring { expect audit == all_57_released }
-  })
+  (long, short) = (each(Ending.all), each(Ending.all))
+  if long == short { return }
+  with_parser(
+    bytes => end_by_size(long, short, bytes),
+    () => {
+      audit = expect_shrunk_to_20_bytes(long)
+      expect_log_is_of("findings/seed-1-case-1.bin")
+      if long != :configuring and short != :configuring { expect audit == all_57_released }
+    },
+  )
 }
 
 test "the findings don't depend on how many parsers run at once" with scenarios {
   with_tool(() => {
-    run = "run --parser buggy --seed 3 --cases 60"
+    run = "run --parser crashes_or_hangs --seed 3 --cases 60"
     slow = saved_files(run_command("{run} -j 1 --addresses 1 -o slow").stdout)
     fast = saved_files(run_command("{run} -j 16 --addresses 16 -o fast").stdout)
     expect slow.size == 2
@@ -442,53 +331,87 @@ test "the findings don't depend on how many parsers run at once" with scenarios 
   })
 }
 
-test "with one job, findings at two addresses are shrunk one at a time" with scenarios {
-  with_tool(() => {
-    result = run_command("run --parser counting --seed 1 --cases 2 --addresses 2 --jobs 1")
-    expect largest_crowd() == 1
-    expect result.exit_code == 1 and result.stdout == """
-      seed 1
-      tried 2 cases, 0 of them valid
-      FAILED: configured a descriptor with a record that runs past the end of its parent
-        1 case, first case 1 at address 1, shrunk from 30 bytes to 9
-        findings/seed-1-case-1.bin
-      FAILED: configured a descriptor whose declared length isn't its byte count
-        1 case, first case 2 at address 2, shrunk from 6 bytes to 4
-        findings/seed-1-case-2.bin
-      2 findings
-      addresses: 9 claimed = 9 configured + 0 released
-      audit passed: 2 configured and 0 in the pool
+// Configures anything, slowly. It records under crowds/ how many copies were running as it began.
+fn count_copies() -> u8 {
+  marker: Path = "running/at-{own_address()}"
+  {
+    io.make_folders("running")
+    io.make_folders("crowds")
+    io.save(marker, "")
+    io.save("crowds/{io.list_names("running").count(name => name.starts_with("at-"))}", "")
+    _ = tasks.sleep(200ms)
+    io.remove(marker)
+  } catch e {
+    panic("{e}")
+  }
 
-      """
-  })
+  0
+}
+
+fn largest_crowd() -> Int? {
+  List.filled_by(9, size => size).last_where(size => read_file("crowds/{size}") is not none)
+}
+
+test "with one job, findings at two addresses are shrunk one at a time" with scenarios {
+  with_parser(
+    _ => count_copies(),
+    () => {
+      result = run_command("run --parser custom --seed 1 --cases 2 --addresses 2 --jobs 1")
+      expect largest_crowd() == 1
+      expect result.exit_code == 1 and result.stdout == """
+        seed 1
+        tried 2 cases, 0 of them valid
+        FAILED: configured a descriptor with a record that runs past the end of its parent
+          1 case, first case 1 at address 1, shrunk from 30 bytes to 9
+          findings/seed-1-case-1.bin
+        FAILED: configured a descriptor whose declared length isn't its byte count
+          1 case, first case 2 at address 2, shrunk from 6 bytes to 4
+          findings/seed-1-case-2.bin
+        2 findings
+        addresses: 9 claimed = 9 configured + 0 released
+        audit passed: 2 configured and 0 in the pool
+
+        """
+    },
+  )
 }
 
 test "a whole run has as many parsers at once as --jobs and the pool allow, and no more"
     with scenarios {
-  with_tool(() => {
-    (jobs, addresses) = (each(1..=3), each(2, 8))
-    output = run_command(
-      "run --parser counting --seed 1 --cases 30 -j {jobs} --addresses {addresses}"
-    ).stdout
-    expect failures_in(output).size > 3 and largest_crowd() == min(jobs, addresses)
-  })
+  with_parser(
+    _ => count_copies(),
+    () => {
+      (jobs, addresses) = (each(1..=3), each(2, 8))
+      output = run_command(
+        "run --parser custom --seed 1 --cases 30 -j {jobs} --addresses {addresses}"
+      ).stdout
+      expect failures_in(output).size > 3 and largest_crowd() == min(jobs, addresses)
+    },
+  )
+}
+
+fn crash_at_address_3(bytes: [u8]) -> u8 {
+  if own_address() == "3" { 70 } else { right_answer(bytes) }
 }
 
 test "a failure at one address is shrunk at that address" with scenarios {
-  with_tool(() => {
-    output = run_command("run --parser third --seed 1 --cases 4").stdout
+  with_parser(crash_at_address_3, () => {
+    output = run_command("run --parser custom --seed 1 --cases 4").stdout
     [file] = saved_files(output) else panic("{output}")
     expect output.contains("at address 3, shrunk from")
-    expect run_command("replay {file} --parser third --address 3").exit_code == 1
-    expect run_command("replay {file} --parser third").exit_code == 0
+    expect run_command("replay {file} --parser custom --address 3").exit_code == 1
+    expect run_command("replay {file} --parser custom").exit_code == 0
   })
 }
 
 test "a case that can't be shrunk says so" with scenarios {
-  with_tool(() => {
-    expect run_command("run --parser fussy --seed 1 --cases 2").stdout
-      .contains("already minimal at 6 bytes")
-  })
+  with_parser(
+    bytes => crash_only_on(case_bytes(1, 2), bytes),
+    () => {
+      expect run_command("run --parser custom --seed 1 --cases 2").stdout
+        .contains("already minimal at 6 bytes")
+    },
+  )
 }
 
 test "a failure that doesn't repeat is saved whole, and says so" with scenarios {
@@ -496,15 +419,15 @@ test "a failure that doesn't repeat is saved whole, and says so" with scenarios 
     Exec.register_once("correct", exec.Script { code: 9 })
     result = run_command("run --parser correct --seed 1 --cases 5")
     expect result.exit_code == 1 and result.stdout.contains("the failure didn't always repeat")
-    expect read_file_bytes("findings/seed-1-case-1.bin") == generator.generate(1, 1).bytes
+    expect read_file_bytes("findings/seed-1-case-1.bin") == case_bytes(1, 1)
   })
 }
 
 test "a fluke gives way to a later case that repeats" with scenarios {
-  with_tool(() => {
-    plan_crash(1, 2, :fluke)
-    plan_crash(1, 4, :real)
-    expect run_command("run --parser flaky --seed 1 --cases 4 --addresses 1") == CommandResult {
+  with_parser(crash_as_planned, () => {
+    plan_crash(case_bytes(1, 2), :fluke)
+    plan_crash(case_bytes(1, 4), :real)
+    expect run_command("run --parser custom --seed 1 --cases 4 --addresses 1") == CommandResult {
       exit_code: 1,
       stdout: """
         seed 1
@@ -519,15 +442,15 @@ test "a fluke gives way to a later case that repeats" with scenarios {
         """,
     }
 
-    expect run_command("replay findings/seed-1-case-4.bin --parser flaky").exit_code == 1
+    expect run_command("replay findings/seed-1-case-4.bin --parser custom").exit_code == 1
     expect read_file_bytes("findings/seed-1-case-2.bin") is none
   })
 }
 
 test "if no case of a failure repeats, the first is saved" with scenarios {
-  with_tool(() => {
-    for number in [2, 4] { plan_crash(1, number, :fluke) }
-    expect run_command("run --parser flaky --seed 1 --cases 4 --addresses 1") == CommandResult {
+  with_parser(crash_as_planned, () => {
+    for number in [2, 4] { plan_crash(case_bytes(1, number), :fluke) }
+    expect run_command("run --parser custom --seed 1 --cases 4 --addresses 1") == CommandResult {
       exit_code: 1,
       stdout: """
         seed 1
@@ -542,7 +465,7 @@ test "if no case of a failure repeats, the first is saved" with scenarios {
         """,
     }
 
-    expect read_file_bytes("findings/seed-1-case-2.bin") == generator.generate(1, 2).bytes
+    expect read_file_bytes("findings/seed-1-case-2.bin") == case_bytes(1, 2)
   })
 }
 
@@ -555,11 +478,11 @@ fn expect_first_repeating_case_is_saved(plan: [Crash?]) {
   var failing = List<(CaseNumber, Crash)>()
   for at, planned in plan {
     crash = planned else continue
-    plan_crash(395, alike[at], crash)
+    plan_crash(case_bytes(395, alike[at]), crash)
     failing.push((alike[at], crash))
   }
 
-  output = run_command("run --parser flaky --seed 395 --cases 87").stdout
+  output = run_command("run --parser custom --seed 395 --cases 87").stdout
   expect saved_files(output).size == min(failing.size, 1)
   (first, _) = failing.first() else return
   repeating = failing.first_items(10).first_where(((_, crash)) => crash is :real)
@@ -573,17 +496,17 @@ fn expect_first_repeating_case_is_saved(plan: [Crash?]) {
   count = failing.size.with_noun("case", "cases")
   expect output.contains("  {count}, {which} case {number} at address {address}, ")
   expect output.contains("didn't always repeat") == (repeating is none)
-  expect run_command("replay {file} --parser flaky --address {address}").exit_code
+  expect run_command("replay {file} --parser custom --address {address}").exit_code
     == if repeating is none { 0 } else { 1 }
 }
 
 test "whichever cases are flukes, the first one that repeats is saved" (plan: [Crash?; 12])
     with scenarios {
-  with_tool(() => expect_first_repeating_case_is_saved(plan))
+  with_parser(crash_as_planned, () => expect_first_repeating_case_is_saved(plan))
 }
 
 test "a failure's tenth case is tried, but not its eleventh" with scenarios {
-  with_tool(() => {
+  with_parser(crash_as_planned, () => {
     flukes = each(9, 10)
     var plan = List<Crash?>()
     for at in 0..alike.size {
@@ -595,37 +518,41 @@ test "a failure's tenth case is tried, but not its eleventh" with scenarios {
 }
 
 test "an interruption saves the case that was being shrunk" with scenarios {
-  with_tool(() => {
-    plan_crash(1, 2, :fluke)
-    plan_crash(1, 4, :real)
+  with_parser(crash_as_planned, () => {
+    plan_crash(case_bytes(1, 2), :fluke)
+    plan_crash(case_bytes(1, 4), :real)
 
     // Case 2 takes the attaches from the 5th to the 12th, and case 4 those up to the 113th.
     (attaches, which, number) = each((8, "first", 2), (50, "such as", 4))
-    process = start_command("run --parser flaky --seed 1 --cases 4 --addresses 1")
+    process = start_command("run --parser custom --seed 1 --cases 4 --addresses 1")
     for _ in 0..1000 {
-      if Exec.calls.count(words => words[0] == "flaky") < attaches { _ = tasks.sleep(1ms) }
+      if Exec.calls.count(words => words[0] == "custom") < attaches { _ = tasks.sleep(1ms) }
     }
 
     process.signal(:int)
     expect process.wait_for_exit(20s) == 130
     expect process.stdout().contains("2 cases, {which} case {number} at address 1, partly shrunk")
-    expect read_file_bytes("findings/seed-1-case-{number}.bin")
-      == generator.generate(1, number).bytes
+    expect read_file_bytes("findings/seed-1-case-{number}.bin") == case_bytes(1, number)
     expect_log_is_of("findings/seed-1-case-{number}.bin")
   })
 }
 
+fn assert_as_planned(bytes: [u8]) -> u8 {
+  if not is_planned_crash(bytes) { return right_answer(bytes) }
+  say("p.c:7: Assertion failed on {bytes.size} bytes\n")
+  3
+}
+
 test "a fluke with a signature gives way to a case with another label" with scenarios {
-  with_tool(() => {
-    plan_crash(1, 1, :fluke)
-    plan_crash(1, 2, :real)
-    expect run_command("run --parser asserting --seed 1 --cases 2 --addresses 1").stdout
-      .contains("""
-        FAILED: crashed with exit code 3: p.c:7: Assertion failed on N bytes
-          2 cases (0 valid), such as case 2 at address 1, already minimal at 6 bytes
-          findings/seed-1-case-2.bin
-        1 finding
-        """)
+  with_parser(assert_as_planned, () => {
+    plan_crash(case_bytes(1, 1), :fluke)
+    plan_crash(case_bytes(1, 2), :real)
+    expect run_command("run --parser custom --seed 1 --cases 2 --addresses 1").stdout.contains("""
+      FAILED: crashed with exit code 3: p.c:7: Assertion failed on N bytes
+        2 cases (0 valid), such as case 2 at address 1, already minimal at 6 bytes
+        findings/seed-1-case-2.bin
+      1 finding
+      """)
 
     expect noted("findings/seed-1-case-2.bin", "label") == descriptor.Label.wrong_length.phrase
     expect read_file("findings/seed-1-case-2.log") == "p.c:7: Assertion failed on 6 bytes\n"
@@ -644,7 +571,7 @@ test "however many parsers run and whenever they're stopped, each finding has it
     _ = process.wait_for_exit(1h)
     output = process.stdout()
     counts = output.lines().filter_map(line => try line.strip_prefix("  ")?.cut(' ').0.to_int())
-    crashing = List.filled_by(12, at => generator.generate(1, at + 1).bytes.size >= 12)
+    crashing = List.filled_by(12, at => case_bytes(1, at + 1).size >= 12)
     expect counts.sum() == crashing.count(is_crash => is_crash)
     expect failures_in(output).count(failure => failure.contains("SEGV")) == 2
     for file in saved_files(output) {
@@ -659,7 +586,7 @@ test "an earlier reproducer is kept, and a run that's repeated adds no file" wit
   with_tool(() => {
     write_file("findings/seed-1-case-1.bin", "an earlier reproducer")
     for _ in 0..2 {
-      expect run_command("run --parser gullible --seed 1 --cases 1 --addresses 1")
+      expect run_command("run --parser configures_all --seed 1 --cases 1 --addresses 1")
         == CommandResult {
           exit_code: 1,
           stdout: """
@@ -688,7 +615,7 @@ test "whatever the folder holds, a finding takes the first name that costs no re
   earlier: [Earlier; 4],
 ) with scenarios {
   with_tool(() => {
-    run = "run --parser gullible --seed 1 --cases 1"
+    run = "run --parser configures_all --seed 1 --cases 1"
     expect run_command("{run} --out fresh").exit_code == 1
     bytes = read_file_bytes("fresh/seed-1-case-1.bin") else panic("it wasn't saved")
     names = ["", "-2", "-3", "-4", "-5"].map(suffix => "findings/seed-1-case-1{suffix}")
@@ -721,10 +648,13 @@ test "whatever the folder holds, a finding takes the first name that costs no re
 }
 
 test "two runs that save the same case at once keep both reproducers" with scenarios {
-  with_tool(() => {
-    run = "run --seed 1 --cases 1 --parser"
-    check_concurrent("{run} gullible", "{run} {each("brittle", "gullible")}")
-  })
+  with_parser(
+    bytes => if bytes.size >= 28 { 3 } else { right_answer(bytes) },
+    () => {
+      run = "run --seed 1 --cases 1 --parser"
+      check_concurrent("{run} configures_all", "{run} {each("custom", "configures_all")}")
+    },
+  )
 }
 
 test "a folder that can't be made stops the run before it begins" with scenarios {
@@ -738,7 +668,7 @@ test "a folder that can't be made stops the run before it begins" with scenarios
 test "a signal saves what was found, and leaks no address" with scenarios {
   with_tool(() => {
     // The first hang takes a minute, so the signal comes during the search or the shrinking.
-    process = start_command("run --parser buggy --seed 1 --cases 40 --timeout 1m")
+    process = start_command("run --parser crashes_or_hangs --seed 1 --cases 40 --timeout 1m")
     _ = tasks.sleep(each(30s, 90s))
     (signal, exit_code) = each((unix.SignalKind.int, 130), (:term, 143), (:hup, 129))
     process.signal(signal)
@@ -747,7 +677,8 @@ test "a signal saves what was found, and leaks no address" with scenarios {
 
     output = process.stdout()
     expect output.contains("partly shrunk") and output.contains("audit passed")
-    replays = saved_files(output).map(file => run_command("replay {file} --parser buggy").stdout)
+    replays =
+      saved_files(output).map(file => run_command("replay {file} --parser crashes_or_hangs").stdout)
     expect replays.size > 0 and failures_in(replays.join("")) == failures_in(output)
   })
 }
@@ -773,7 +704,7 @@ test "a parser that can't be run is trouble, and the addresses are still audited
 test "a finding that can't be saved is trouble, and the others are still saved" with scenarios {
   with_tool(() => {
     write_file("findings/seed-1-case-11.txt/in-the-way", "")
-    result = run_command("run --parser buggy --seed 1 --cases 40")
+    result = run_command("run --parser crashes_or_hangs --seed 1 --cases 40")
     expect result.exit_code == 2 and failures_in(result.stdout).size == 2
     expect saved_files(result.stdout).size == 1
     expect read_file_bytes("findings/seed-1-case-21.bin") is not none
@@ -786,7 +717,7 @@ test "if a finding's note or log can't be saved, that's trouble, and the other s
     (blocked, other) = each(("txt", "log"), ("log", "txt"))
     write_file("findings/seed-1-case-1.{blocked}/in-the-way", "")
     write_file("findings/seed-1-case-1.{other}", "an earlier run's")
-    result = run_command("run --parser gullible --seed 1 --cases 1")
+    result = run_command("run --parser configures_all --seed 1 --cases 1")
     expect result.exit_code == 2 and saved_files(result.stdout).is_empty()
     expect read_file("findings/seed-1-case-1.{other}") is some(text) and text != "an earlier run's"
   })
@@ -800,12 +731,12 @@ fn lose_kills(count: Int) {
 test "a parser that can't be killed is trouble, and what was found is still saved" with scenarios {
   with_tool(() => {
     lose_kills(2)
-    result = run_command("run --parser buggy --seed 1 --cases 40")
+    result = run_command("run --parser crashes_or_hangs --seed 1 --cases 40")
     expect result.exit_code == 2
     expect result.stderr == "busfuzz: can't run the parser: a copy that hung couldn't be killed\n"
     expect failures_in(result.stdout)
       == ["crashed with exit code 70 on a descriptor with a string that isn't UTF-8"]
-    expect read_file_bytes("findings/seed-1-case-11.bin") == generator.generate(1, 11).bytes
+    expect read_file_bytes("findings/seed-1-case-11.bin") == case_bytes(1, 11)
   })
 }
 
@@ -876,21 +807,38 @@ test "a run that can't look for survivors fails its audit" with scenarios {
 
 test "Ctrl-C saves what was found even if the parsers are slow to die" with scenarios {
   with_tool(() => {
-    process = start_command("run --parser buggy --seed 1 --cases 200 --timeout 1m")
+    process = start_command("run --parser crashes_or_hangs --seed 1 --cases 200 --timeout 1m")
     _ = tasks.sleep(30s)
     lose_kills(4)
     process.signal(:int)
     expect process.wait_for_exit(20s) == 130
     expect process.stderr() == "busfuzz: interrupted\n"
-    expect read_file_bytes("findings/seed-1-case-11.bin") == generator.generate(1, 11).bytes
+    expect read_file_bytes("findings/seed-1-case-11.bin") == case_bytes(1, 11)
   })
+}
+
+// Crashes in two ways, and takes longer on some descriptors so that its copies overtake each other.
+// It records each crash under crashes/.
+fn crash_erratically(bytes: [u8]) -> u8 {
+  say(remark(bytes))
+  sum = bytes.sum(byte => Int(byte))
+  _ = tasks.sleep(100ms * (1 + sum % 7))
+  if sum % 3 == 0 { return right_answer(bytes) }
+
+  code = u8(70 + sum % 3)
+  io.save("crashes/{crash_name(code, own_address(), bytes)}", "") catch e { panic("{e}") }
+  code
+}
+
+fn crash_name(code: u8, address: Str, bytes: [u8]) -> Text {
+  "{code}-at-{address}-on-{digest(bytes)}"
 }
 
 test "whenever a run is stopped, the parser has crashed as noted on each reproducer"
     with scenarios {
-  with_tool(() => {
+  with_parser(crash_erratically, () => {
     write_file("crashes/empty", "")
-    process = start_command("run --parser erratic --seed 1 --cases 12 --addresses 3")
+    process = start_command("run --parser custom --seed 1 --cases 12 --addresses 3")
     _ = tasks.sleep(each(1s, 2500ms, 4s, 7s, 12s))
     process.signal(:int)
     expect process.wait_for_exit(20s) == 130 and process.stdout().contains("audit passed")
@@ -909,29 +857,34 @@ test "whenever a run is stopped, the parser has crashed as noted on each reprodu
 }
 
 test "whatever fails, no address leaks, and what was reported as saved lasts" with scenarios {
-  with_tool(() => {
-    result = simulate(() => run_command("run --parser fussy --seed 1 --cases 2"))
-    power_loss()
-    for file in saved_files(result.stdout) {
-      bytes = read_file_bytes(file) else panic("{file} is gone")
-      expect noted(file, "hex") == codec.hex(bytes)
+  with_parser(
+    bytes => crash_only_on(case_bytes(1, 2), bytes),
+    () => {
+      result = simulate(() => run_command("run --parser custom --seed 1 --cases 2"))
+      power_loss()
+      for file in saved_files(result.stdout) {
+        bytes = read_file_bytes(file) else panic("{file} is gone")
+        expect noted(file, "hex") == codec.hex(bytes)
 
-      // Any other failure is the simulation's, which may end a parser before it has said anything.
-      log = log_of(file)
-      expect log == remark(bytes) or (log == "" and not noted(file, "failure").contains("code 70"))
-    }
+        // Any other failure is the simulation's, which may end a parser before it has said
+        // anything.
+        log = log_of(file)
+        expect log == remark(bytes)
+          or (log == "" and not noted(file, "failure").contains("code 70"))
+      }
 
-    // If the last look for survivors broke, nothing says that the parsers are gone.
-    problems = result.stdout.lines().filter(line => line.contains("AUDIT FAILED"))
-    expect problems.is_empty() or last Exec.adopted returned :failed(_)
-    expect problems.all(line => line.ends_with("may still be running"))
+      // If the last look for survivors broke, nothing says that the parsers are gone.
+      problems = result.stdout.lines().filter(line => line.contains("AUDIT FAILED"))
+      expect problems.is_empty() or last Exec.adopted returned :failed(_)
+      expect problems.all(line => line.ends_with("may still be running"))
 
-    expect result.exit_code != 0
-    if result.exit_code == 1 {
-      expect result.stdout.contains("audit passed")
-      expect saved_files(result.stdout).size == failures_in(result.stdout).size
-    }
-  })
+      expect result.exit_code != 0
+      if result.exit_code == 1 {
+        expect result.stdout.contains("audit passed")
+        expect saved_files(result.stdout).size == failures_in(result.stdout).size
+      }
+    },
+  )
 }
 
 test "only run takes --fail-fast, and with no value" with scenarios {
@@ -945,8 +898,13 @@ test "only run takes --fail-fast, and with no value" with scenarios {
 
 test "--fail-fast is like asking for just the cases up to the first failure" with scenarios {
   with_tool(() => {
-    (name, first) =
-      each(("gullible", 1), ("lenient", 2), ("strict", 3), ("buggy", 11), ("sanitized", 1))
+    (name, first) = each(
+      ("configures_all", 1),
+      ("ignores_length", 2),
+      ("rejects_all", 3),
+      ("crashes_or_hangs", 11),
+      ("sanitized", 1),
+    )
     run = "run --parser {name} --seed 1 --jobs 1"
     short = run_command("{run} --cases {first} --out short")
     expect run_command("{run} --cases {first} --fail-fast --out short") == short
@@ -976,59 +934,80 @@ test "--fail-fast changes nothing if no case fails" with scenarios {
 }
 
 test "with --fail-fast, a fluke still ends the search" with scenarios {
-  with_tool(() => {
-    plan_crash(1, 2, :fluke)
-    plan_crash(1, 4, :real)
-    result = run_command("run --parser flaky --seed 1 --cases 10 --addresses 1 --fail-fast")
+  with_parser(crash_as_planned, () => {
+    plan_crash(case_bytes(1, 2), :fluke)
+    plan_crash(case_bytes(1, 4), :real)
+    result = run_command("run --parser custom --seed 1 --cases 10 --addresses 1 --fail-fast")
     expect result.exit_code == 1 and result.stdout.contains("the failure didn't always repeat")
     expect case_line(result.stdout) == "tried 2 cases, 0 of them valid, and stopped with 8 untried"
   })
 }
 
-const staggered_run = "run --parser staggered --seed 1 --addresses 3 --timeout 1m --fail-fast"
+// Crashes at address 2 while it's still busy rejecting at 1, and hangs at any other.
+fn end_by_address() -> u8 {
+  (delay, code): (Duration, u8) = match own_address() {
+    "1" => (2s, 65)
+    "2" => (1s, 3)
+    else => (24h, 0)
+  }
+
+  _ = tasks.sleep(delay)
+  code
+}
+
+const staggered_run = "run --parser custom --seed 1 --addresses 3 --timeout 1m --fail-fast"
 
 test "with --fail-fast, the cases that are running still end and count" with scenarios {
-  with_tool(() => {
-    (cases, ending) = each((3, ""), (2000, ", and stopped with 1,997 untried"))
-    process = start_command("{staggered_run} --cases {cases}")
-    expect process.wait_for_exit(24h) == 1
-    output = process.stdout()
-    expect case_line(output) == "tried 3 cases, 1 of them valid{ending}"
-    expect saved_files(output) == ["findings/seed-1-case-2.bin", "findings/seed-1-case-3.bin"]
-    expect output.ends_with("audit passed: 0 configured and 3 in the pool\n")
-  })
+  with_parser(
+    _ => end_by_address(),
+    () => {
+      (cases, ending) = each((3, ""), (2000, ", and stopped with 1,997 untried"))
+      process = start_command("{staggered_run} --cases {cases}")
+      expect process.wait_for_exit(24h) == 1
+      output = process.stdout()
+      expect case_line(output) == "tried 3 cases, 1 of them valid{ending}"
+      expect saved_files(output) == ["findings/seed-1-case-2.bin", "findings/seed-1-case-3.bin"]
+      expect output.ends_with("audit passed: 0 configured and 3 in the pool\n")
+    },
+  )
 }
 
 test "an interrupted search only gives its untried cases if a failure had ended it" with scenarios {
-  with_tool(() => {
-    (options, delay, counts) = each(
-      (staggered_run, 500ms, "tried 0 cases, 0 of them valid"),
-      (staggered_run, 1500ms, "tried 1 case, 0 of them valid, and stopped with 9 untried"),
-      (staggered_run.trim_suffix(" --fail-fast"), 1500ms, "tried 1 case, 0 of them valid"),
-    )
+  with_parser(
+    _ => end_by_address(),
+    () => {
+      (options, delay, counts) = each(
+        (staggered_run, 500ms, "tried 0 cases, 0 of them valid"),
+        (staggered_run, 1500ms, "tried 1 case, 0 of them valid, and stopped with 9 untried"),
+        (staggered_run.trim_suffix(" --fail-fast"), 1500ms, "tried 1 case, 0 of them valid"),
+      )
 
-    process = start_command("{options} --cases 10")
-    _ = tasks.sleep(delay)
-    process.signal(:int)
-    expect process.wait_for_exit(20s) == 130
-    expect case_line(process.stdout()) == counts and process.stdout().contains("audit passed")
-  })
+      process = start_command("{options} --cases 10")
+      _ = tasks.sleep(delay)
+      process.signal(:int)
+      expect process.wait_for_exit(20s) == 130
+      expect case_line(process.stdout()) == counts and process.stdout().contains("audit passed")
+    },
+  )
 }
 
 test "a search that has trouble only gives its untried cases if a failure had ended it"
     with scenarios {
-  with_tool(() => {
-    counts = if each(true, false) {
-      lose_kills(1)
-      "tried 2 cases, 0 of them valid, and stopped with 8 untried"
-    } else {
-      Exec.spawn.answer_next(:not_runnable)
-      "tried 0 cases, 0 of them valid"
-    }
+  with_parser(
+    _ => end_by_address(),
+    () => {
+      counts = if each(true, false) {
+        lose_kills(1)
+        "tried 2 cases, 0 of them valid, and stopped with 8 untried"
+      } else {
+        Exec.spawn.answer_next(:not_runnable)
+        "tried 0 cases, 0 of them valid"
+      }
 
-    process = start_command("{staggered_run} --cases 10")
-    expect process.wait_for_exit(1h) == 2 and case_line(process.stdout()) == counts
-  })
+      process = start_command("{staggered_run} --cases 10")
+      expect process.wait_for_exit(1h) == 2 and case_line(process.stdout()) == counts
+    },
+  )
 }
 
 test "with --fail-fast, a failure that's heard while the bus is being filled stops the filling"
@@ -1050,12 +1029,18 @@ test "with --fail-fast, a failure that's heard while the bus is being filled sto
 
 type FewJobs = Int where 1 <= it <= 8
 
+// Takes longer on some descriptors, and misses two kinds of flaw.
+fn configure_too_much_slowly(bytes: [u8]) -> u8 {
+  _ = tasks.sleep(100ms * (1 + bytes.size % 7))
+  if descriptor.label(bytes) is :valid | :wrong_count | :bad_utf8 { 0 } else { 65 }
+}
+
 test "however parsers overtake each other, --fail-fast is like asking for the cases that it tried" (
   seed: u64,
   jobs: FewJobs,
 ) with scenarios {
-  with_tool(() => {
-    run = "run --parser sluggish --seed {seed} --jobs {jobs}"
+  with_parser(configure_too_much_slowly, () => {
+    run = "run --parser custom --seed {seed} --jobs {jobs}"
     fast = run_command("{run} --cases 30 --fail-fast")
     tried = tried_count(case_line(fast.stdout))
     plain = run_command("{run} --cases {tried}")
@@ -1136,11 +1121,6 @@ test "a suspension doesn't use up the wait for a process that's slow to die" wit
   })
 }
 
-// Has the parser named "flaky" crash on one check, and on none of its cuts.
-fn plan_check_crash(number: Int, crash: Crash) {
-  write_file("plans/{digest(checks.descriptors[number - 1])}", crash.name)
-}
-
 type CheckNumber = Int where 1 <= it <= 18
 
 test "whichever check a parser fails, so does the run" (
@@ -1148,14 +1128,14 @@ test "whichever check a parser fails, so does the run" (
   jobs: FewJobs,
   is_fast: Bool,
 ) with scenarios {
-  with_tool(() => {
-    plan_check_crash(number, :real)
+  with_parser(crash_as_planned, () => {
+    plan_crash(check_bytes(number), :real)
     option = if is_fast { "--fail-fast" } else { "" }
-    result = run_command("run --parser flaky --seed 1 --cases 3 --jobs {jobs} {option}")
+    result = run_command("run --parser custom --seed 1 --cases 3 --jobs {jobs} {option}")
     file = "findings/check-{number}.bin"
     expect result.exit_code == 1 and saved_files(result.stdout) == [file[..]]
     expect result.stdout.contains("  1 check, first check {number} at address ")
-    expect read_file_bytes(file) == checks.descriptors[number - 1]
+    expect read_file_bytes(file) == check_bytes(number)
     expect noted(file, "check") == "{number}"
     expect_log_is_of(file)
 
@@ -1175,11 +1155,11 @@ test "whichever check a parser fails, so does the run" (
 
 test "a check that's a fluke gives way to a later one, which keeps an earlier reproducer"
     with scenarios {
-  with_tool(() => {
-    plan_check_crash(8, :fluke)
-    plan_check_crash(9, :real)
+  with_parser(crash_as_planned, () => {
+    plan_crash(check_bytes(8), :fluke)
+    plan_crash(check_bytes(9), :real)
     write_file("findings/check-9.bin", "an earlier reproducer")
-    expect run_command("run --parser flaky --seed 1 --cases 1 --addresses 1").stdout.contains(
+    expect run_command("run --parser custom --seed 1 --cases 1 --addresses 1").stdout.contains(
       "  2 checks, such as check 9 at address 1, already minimal at 7 bytes\n"
         + "  findings/check-9-2.bin\n"
     )
@@ -1202,6 +1182,6 @@ test "if the checks are cut off, those that ended count, and the run doesn't pas
     output = process.stdout()
     expect check_line(output) == "tried 2 checks" and output.contains("audit passed")
     expect saved_files(output).size == findings
-    expect (read_file_bytes("findings/check-2.bin") == checks.descriptors[1]) == (findings == 1)
+    expect (read_file_bytes("findings/check-2.bin") == check_bytes(2)) == (findings == 1)
   })
 }
