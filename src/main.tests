@@ -7,6 +7,7 @@ import server/scenarios {
   CommandResult, check_concurrent, power_loss, read_file, read_file_bytes, run_command,
   start_command, write_file,
 }
+import ./checks
 import ./descriptor
 import ./samples
 import ./scenes/results {
@@ -1029,38 +1030,52 @@ test "with --fail-fast, a failure that's heard while the bus is being filled sto
 
 type FewJobs = Int where 1 <= it <= 8
 
-// Takes longer on some descriptors, and misses two kinds of flaw.
-fn configure_too_much_slowly(bytes: [u8]) -> u8 {
+// Takes longer on some descriptors, so that its copies overtake each other.
+fn answer_slowly(bytes: [u8], is_fooled: Bool) -> u8 {
   _ = tasks.sleep(100ms * (1 + bytes.size % 7))
-  if descriptor.label(bytes) is :valid | :wrong_count | :bad_utf8 { 0 } else { 65 }
+  if is_fooled { 0 } else { right_answer(bytes) }
+}
+
+fn fail_some_cases(bytes: [u8]) -> u8 {
+  is_missed = descriptor.label(bytes) is :wrong_count | :bad_utf8
+  answer_slowly(bytes, is_fooled: is_missed and not checks.descriptors.has(bytes))
 }
 
 test "however parsers overtake each other, --fail-fast is like asking for the cases that it tried" (
   seed: u64,
   jobs: FewJobs,
 ) with scenarios {
-  with_parser(configure_too_much_slowly, () => {
+  with_parser(fail_some_cases, () => {
     run = "run --parser custom --seed {seed} --jobs {jobs}"
     fast = run_command("{run} --cases 30 --fail-fast")
     tried = tried_count(case_line(fast.stdout))
     plain = run_command("{run} --cases {tried}")
     counts = case_line(plain.stdout)
-
-    // If every case passes, check 13 is the first to fail, and no run can ask for fewer checks.
-    if plain.stdout.contains("tried 18 checks") {
-      expect tried == 30 and case_line(fast.stdout) == counts and fast.exit_code == 1
-      expect failures_in(fast.stdout) == failures_in(plain.stdout)
-      expect saved_files(fast.stdout) == ["findings/check-13.bin"]
-      checked = tried_count(check_line(fast.stdout))
-      expect fast.stdout.contains(
-        "  {(checked - 12).with_noun("check", "checks")}, first check 13 "
-      )
-      return
-    }
-
     stopped = if tried < 30 { "{counts}, and stopped with {30 - tried} untried" } else { counts }
     expect fast == CommandResult { ..plain, stdout: plain.stdout.replace(counts, stopped) }
     expect fast.exit_code == 1 or tried == 30
+  })
+}
+
+fn fail_checks_from_13(bytes: [u8]) -> u8 {
+  answer_slowly(bytes, is_fooled: checks.descriptors[12..].has(bytes))
+}
+
+// No run can ask for fewer checks, so this compares with one that tries them all.
+test "however parsers overtake each other, --fail-fast finds the first check that fails" (
+  seed: u64,
+  jobs: FewJobs,
+) with scenarios {
+  with_parser(fail_checks_from_13, () => {
+    run = "run --parser custom --seed {seed} --jobs {jobs} --cases 30"
+    (fast, plain) = (run_command("{run} --fail-fast"), run_command(run))
+    expect tried_count(case_line(fast.stdout)) == 30
+      and check_line(plain.stdout) == "tried 18 checks"
+    expect case_line(fast.stdout) == case_line(plain.stdout) and fast.exit_code == 1
+    expect failures_in(fast.stdout) == failures_in(plain.stdout)
+    expect saved_files(fast.stdout) == ["findings/check-13.bin"]
+    failed = tried_count(check_line(fast.stdout)) - 12
+    expect fast.stdout.contains("  {failed.with_noun("check", "checks")}, first check 13 ")
   })
 }
 
