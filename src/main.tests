@@ -2,7 +2,7 @@
 import codec
 import exec
 import tasks
-import unix { Stderr }
+import unix
 import server/scenarios {
   CommandResult, check_concurrent, power_loss, read_file, read_file_bytes, run_command,
   start_command, write_file,
@@ -13,10 +13,10 @@ import ./samples
 import ./scenes/results {
   case_line, check_line, failures_in, log_of, noted, saved_files, tried_count,
 }
-import ./scenes/planned_crashes { Crash, crash_as_planned, is_planned_crash, plan_crash }
+import ./scenes/planned_crashes { crash_as_planned, plan_crash }
 import ./scenes/stock_parsers {
-  case_bytes, check_bytes, crash_only_on, digest, expect_log_is_of, hang, own_address,
-  play_stock_parser, remark, right_answer, say,
+  case_bytes, check_bytes, crash_only_on, digest, expect_log_is_of, own_address, play_stock_parser,
+  remark, right_answer, say,
 }
 
 // Runs the scene on a machine that has the fuzzer and the stock parsers.
@@ -35,6 +35,17 @@ pub fn with_parser(parser: concurrent fn([u8]) -> u8, scene: fn()) {
     },
     scene,
   )
+}
+
+pub type FewJobs = Int where 1 <= it <= 8
+
+pub fn count_labeled(label: descriptor.Label, seed: u64, cases: Size) -> Int {
+  List.filled_by(cases, at => generator.generate(seed, at + 1)).count(case => case.label == label)
+}
+
+// The next kills are reported as sent, but never arrive, as for a parser that's stuck in a driver.
+pub fn lose_kills(count: Int) {
+  for _ in 0..count { Exec.signal.answer_next(:done) }
 }
 
 test "generate writes a case's bytes" with scenarios {
@@ -144,10 +155,6 @@ test "a missing file or parser isn't a finding" with scenarios {
   })
 }
 
-fn count_labeled(label: descriptor.Label, seed: u64, cases: Size) -> Int {
-  List.filled_by(cases, at => generator.generate(seed, at + 1)).count(case => case.label == label)
-}
-
 test "a correct parser has no findings, even with more good devices than addresses" with scenarios {
   with_tool(() => {
     valid = count_labeled(:valid, 1, 60)
@@ -236,91 +243,6 @@ test "a finding is saved as a minimal descriptor, with its seed" with scenarios 
   })
 }
 
-test "each reproducer fails again in the same way" with scenarios {
-  with_tool(() => {
-    name = each("crashes_or_hangs", "ignores_length", "rejects_all")
-    output = run_command("run --parser {name} --seed 2 --cases 60").stdout
-    replays = saved_files(output).map(file => run_command("replay {file} --parser {name}").stdout)
-    expect replays.size > 0 and failures_in(replays.join("")) == failures_in(output)
-  })
-}
-
-table Ending  | phrase: Str {
-  configuring | "configured"
-  exiting_3   | "crashed with exit code 3 on"
-  exiting_4   | "crashed with exit code 4 on"
-  aborting    | "crashed with signal 6 on"
-  faulting    | "crashed with signal 11 on"
-  hanging     | "hung on"
-}
-
-fn end_by(ending: Ending) -> u8 {
-  match ending {
-    :configuring => {}
-    :exiting_3 => return 3
-    :exiting_4 => return 4
-    :aborting => Signals.exit_with_signal(:abrt)
-    :faulting => Signals.exit_with_signal(:segv)
-    :hanging => return hang()
-  }
-
-  0
-}
-
-// Fuzzes the test's parser, which ends in this way on case 1 and on its cuts down to 20 bytes.
-// Checks the finding, and returns the audit's lines.
-fn expect_shrunk_to_20_bytes(ending: Ending) -> Text {
-  failure =
-    "FAILED: {ending.phrase} a descriptor with a record that runs past the end of its parent"
-  result = run_command("run --parser custom --seed 1 --cases 1 --addresses 1")
-  expect result.exit_code == 1
-  expect run_command("replay findings/seed-1-case-1.bin --parser custom").stdout == "{failure}\n"
-  result.stdout.strip_prefix("""
-    seed 1
-    tried 1 case, 0 of them valid
-    {failure}
-      1 case, first case 1 at address 1, shrunk from 30 bytes to 20
-      findings/seed-1-case-1.bin
-    1 finding
-
-    """)
-    else panic("{result.stdout}")
-}
-
-const all_57_released = """
-  addresses: 57 claimed = 0 configured + 57 released
-  audit passed: 0 configured and 1 in the pool
-
-  """
-
-fn crash_on_20_bytes_and_hang_on_12(bytes: [u8]) -> u8 {
-  if bytes.size >= 20 { 3 } else if bytes.size == 12 { hang() } else { right_answer(bytes) }
-}
-
-test "a crash isn't shrunk into a hang" with scenarios {
-  with_parser(crash_on_20_bytes_and_hang_on_12, () => {
-    expect expect_shrunk_to_20_bytes(:exiting_3) == all_57_released
-  })
-}
-
-fn end_by_size(long: Ending, short: Ending, bytes: [u8]) -> u8 {
-  say(remark(bytes))
-  end_by(if bytes.size >= 20 { long } else { short })
-}
-
-test "no way of failing is shrunk into another" with scenarios {
-  (long, short) = (each(Ending.all), each(Ending.all))
-  if long == short { return }
-  with_parser(
-    bytes => end_by_size(long, short, bytes),
-    () => {
-      audit = expect_shrunk_to_20_bytes(long)
-      expect_log_is_of("findings/seed-1-case-1.bin")
-      if long != :configuring and short != :configuring { expect audit == all_57_released }
-    },
-  )
-}
-
 test "the findings don't depend on how many parsers run at once" with scenarios {
   with_tool(() => {
     run = "run --parser crashes_or_hangs --seed 3 --cases 60"
@@ -389,175 +311,6 @@ test "a whole run has as many parsers at once as --jobs and the pool allow, and 
       expect failures_in(output).size > 3 and largest_crowd() == min(jobs, addresses)
     },
   )
-}
-
-fn crash_at_address_3(bytes: [u8]) -> u8 {
-  if own_address() == "3" { 70 } else { right_answer(bytes) }
-}
-
-test "a failure at one address is shrunk at that address" with scenarios {
-  with_parser(crash_at_address_3, () => {
-    output = run_command("run --parser custom --seed 1 --cases 4").stdout
-    [file] = saved_files(output) else panic("{output}")
-    expect output.contains("at address 3, shrunk from")
-    expect run_command("replay {file} --parser custom --address 3").exit_code == 1
-    expect run_command("replay {file} --parser custom").exit_code == 0
-  })
-}
-
-test "a case that can't be shrunk says so" with scenarios {
-  with_parser(
-    bytes => crash_only_on(case_bytes(1, 2), bytes),
-    () => {
-      expect run_command("run --parser custom --seed 1 --cases 2").stdout
-        .contains("already minimal at 6 bytes")
-    },
-  )
-}
-
-test "a failure that doesn't repeat is saved whole, and says so" with scenarios {
-  with_tool(() => {
-    Exec.register_once("correct", exec.Script { code: 9 })
-    result = run_command("run --parser correct --seed 1 --cases 5")
-    expect result.exit_code == 1 and result.stdout.contains("the failure didn't always repeat")
-    expect read_file_bytes("findings/seed-1-case-1.bin") == case_bytes(1, 1)
-  })
-}
-
-test "a fluke gives way to a later case that repeats" with scenarios {
-  with_parser(crash_as_planned, () => {
-    plan_crash(case_bytes(1, 2), :fluke)
-    plan_crash(case_bytes(1, 4), :real)
-    expect run_command("run --parser custom --seed 1 --cases 4 --addresses 1") == CommandResult {
-      exit_code: 1,
-      stdout: """
-        seed 1
-        tried 4 cases, 1 of them valid
-        FAILED: crashed with exit code 3 on a descriptor whose declared length isn't its byte count
-          2 cases, such as case 4 at address 1, already minimal at 18 bytes
-          findings/seed-1-case-4.bin
-        1 finding
-        addresses: 113 claimed = 1 configured + 112 released
-        audit passed: 0 configured and 1 in the pool
-
-        """,
-    }
-
-    expect run_command("replay findings/seed-1-case-4.bin --parser custom").exit_code == 1
-    expect read_file_bytes("findings/seed-1-case-2.bin") is none
-  })
-}
-
-test "if no case of a failure repeats, the first is saved" with scenarios {
-  with_parser(crash_as_planned, () => {
-    for number in [2, 4] { plan_crash(case_bytes(1, number), :fluke) }
-    expect run_command("run --parser custom --seed 1 --cases 4 --addresses 1") == CommandResult {
-      exit_code: 1,
-      stdout: """
-        seed 1
-        tried 4 cases, 1 of them valid
-        FAILED: crashed with exit code 3 on a descriptor whose declared length isn't its byte count
-          2 cases, first case 2 at address 1, left at 6 bytes, since the failure didn't always repeat
-          findings/seed-1-case-2.bin
-        1 finding
-        addresses: 113 claimed = 1 configured + 112 released
-        audit passed: 0 configured and 1 in the pool
-
-        """,
-    }
-
-    expect read_file_bytes("findings/seed-1-case-2.bin") == case_bytes(1, 2)
-  })
-}
-
-// These cases of seed 395 all have a wrong length, so crashes on them are one failure. They are
-// short, so that shrinking each is quick.
-const alike: [CaseNumber; 12] = [7, 8, 20, 22, 23, 25, 28, 35, 36, 44, 85, 87]
-
-// Fuzzes a parser that crashes as planned on each of those cases, and checks what's reported.
-fn expect_first_repeating_case_is_saved(plan: [Crash?]) {
-  var failing = List<(CaseNumber, Crash)>()
-  for at, planned in plan {
-    crash = planned else continue
-    plan_crash(case_bytes(395, alike[at]), crash)
-    failing.push((alike[at], crash))
-  }
-
-  output = run_command("run --parser custom --seed 395 --cases 87").stdout
-  expect saved_files(output).size == min(failing.size, 1)
-  (first, _) = failing.first() else return
-  repeating = failing.first_items(10).first_where(((_, crash)) => crash is :real)
-  number = if repeating is some((found, _)) { found } else { first }
-
-  file = "findings/seed-395-case-{number}.bin"
-  expect saved_files(output)[0] == file and noted(file, "case") == "{number}"
-  expect_log_is_of(file)
-  address = noted(file, "address")
-  which = if number == first { "first" } else { "such as" }
-  count = failing.size.with_noun("case", "cases")
-  expect output.contains("  {count}, {which} case {number} at address {address}, ")
-  expect output.contains("didn't always repeat") == (repeating is none)
-  expect run_command("replay {file} --parser custom --address {address}").exit_code
-    == if repeating is none { 0 } else { 1 }
-}
-
-test "whichever cases are flukes, the first one that repeats is saved" (plan: [Crash?; 12])
-    with scenarios {
-  with_parser(crash_as_planned, () => expect_first_repeating_case_is_saved(plan))
-}
-
-test "a failure's tenth case is tried, but not its eleventh" with scenarios {
-  with_parser(crash_as_planned, () => {
-    flukes = each(9, 10)
-    var plan = List<Crash?>()
-    for at in 0..alike.size {
-      plan.push(if at < flukes { Crash.fluke } else { Crash.real })
-    }
-
-    expect_first_repeating_case_is_saved(plan)
-  })
-}
-
-test "an interruption saves the case that was being shrunk" with scenarios {
-  with_parser(crash_as_planned, () => {
-    plan_crash(case_bytes(1, 2), :fluke)
-    plan_crash(case_bytes(1, 4), :real)
-
-    // Case 2 takes the attaches from the 5th to the 12th, and case 4 those up to the 113th.
-    (attaches, which, number) = each((8, "first", 2), (50, "such as", 4))
-    process = start_command("run --parser custom --seed 1 --cases 4 --addresses 1")
-    for _ in 0..1000 {
-      if Exec.calls.count(words => words[0] == "custom") < attaches { _ = tasks.sleep(1ms) }
-    }
-
-    process.signal(:int)
-    expect process.wait_for_exit(20s) == 130
-    expect process.stdout().contains("2 cases, {which} case {number} at address 1, partly shrunk")
-    expect read_file_bytes("findings/seed-1-case-{number}.bin") == case_bytes(1, number)
-    expect_log_is_of("findings/seed-1-case-{number}.bin")
-  })
-}
-
-fn assert_as_planned(bytes: [u8]) -> u8 {
-  if not is_planned_crash(bytes) { return right_answer(bytes) }
-  say("p.c:7: Assertion failed on {bytes.size} bytes\n")
-  3
-}
-
-test "a fluke with a signature gives way to a case with another label" with scenarios {
-  with_parser(assert_as_planned, () => {
-    plan_crash(case_bytes(1, 1), :fluke)
-    plan_crash(case_bytes(1, 2), :real)
-    expect run_command("run --parser custom --seed 1 --cases 2 --addresses 1").stdout.contains("""
-      FAILED: crashed with exit code 3: p.c:7: Assertion failed on N bytes
-        2 cases (0 valid), such as case 2 at address 1, already minimal at 6 bytes
-        findings/seed-1-case-2.bin
-      1 finding
-      """)
-
-    expect noted("findings/seed-1-case-2.bin", "label") == descriptor.Label.wrong_length.phrase
-    expect read_file("findings/seed-1-case-2.log") == "p.c:7: Assertion failed on 6 bytes\n"
-  })
 }
 
 test "however many parsers run and whenever they're stopped, each finding has its own report"
@@ -722,11 +475,6 @@ test "if a finding's note or log can't be saved, that's trouble, and the other s
     expect result.exit_code == 2 and saved_files(result.stdout).is_empty()
     expect read_file("findings/seed-1-case-1.{other}") is some(text) and text != "an earlier run's"
   })
-}
-
-// The next kills are reported as sent, but never arrive, as for a parser that's stuck in a driver.
-fn lose_kills(count: Int) {
-  for _ in 0..count { Exec.signal.answer_next(:done) }
 }
 
 test "a parser that can't be killed is trouble, and what was found is still saved" with scenarios {
@@ -1028,8 +776,6 @@ test "with --fail-fast, a failure that's heard while the bus is being filled sto
   })
 }
 
-type FewJobs = Int where 1 <= it <= 8
-
 // Takes longer on some descriptors, so that its copies overtake each other.
 fn answer_slowly(bytes: [u8], is_fooled: Bool) -> u8 {
   _ = tasks.sleep(100ms * (1 + bytes.size % 7))
@@ -1165,19 +911,6 @@ test "whichever check a parser fails, so does the run" (
     } else {
       tried >= number
     }
-  })
-}
-
-test "a check that's a fluke gives way to a later one, which keeps an earlier reproducer"
-    with scenarios {
-  with_parser(crash_as_planned, () => {
-    plan_crash(check_bytes(8), :fluke)
-    plan_crash(check_bytes(9), :real)
-    write_file("findings/check-9.bin", "an earlier reproducer")
-    expect run_command("run --parser custom --seed 1 --cases 1 --addresses 1").stdout.contains(
-      "  2 checks, such as check 9 at address 1, already minimal at 7 bytes\n"
-        + "  findings/check-9-2.bin\n"
-    )
   })
 }
 
