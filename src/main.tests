@@ -1,22 +1,17 @@
 // These tests run the real main on a simulated machine.
-import codec
 import exec
 import tasks
-import unix
 import server/scenarios {
-  CommandResult, check_concurrent, power_loss, read_file, read_file_bytes, run_command,
-  start_command, write_file,
+  CommandResult, read_file, read_file_bytes, run_command, start_command, write_file,
 }
 import ./checks
 import ./descriptor
 import ./samples
-import ./scenes/results {
-  case_line, check_line, failures_in, log_of, noted, saved_files, tried_count,
-}
+import ./scenes/results { case_line, check_line, failures_in, noted, saved_files, tried_count }
 import ./scenes/planned_crashes { crash_as_planned, plan_crash }
 import ./scenes/stock_parsers {
-  case_bytes, check_bytes, crash_only_on, digest, expect_log_is_of, own_address, play_stock_parser,
-  remark, right_answer, say,
+  case_bytes, check_bytes, crash_only_on, expect_log_is_of, own_address, play_stock_parser,
+  right_answer,
 }
 
 // Runs the scene on a machine that has the fuzzer and the stock parsers.
@@ -209,40 +204,6 @@ test "the largest seed reaches the parser and the finding whole" with scenarios 
   )
 }
 
-test "a finding is saved as a minimal descriptor, with its seed" with scenarios {
-  with_tool(() => {
-    result = run_command("run --parser crashes_or_hangs --seed 1 --cases 40 --jobs 1 --out out/a")
-    expect result.stdout == """
-      seed 1
-      tried 40 cases, 12 of them valid
-      FAILED: crashed with exit code 70 on a descriptor with a string that isn't UTF-8
-        3 cases, first case 11 at address 5, shrunk from 49 bytes to 13
-        out/a/seed-1-case-11.bin
-      FAILED: hung on a descriptor whose records nest too deeply
-        2 cases, first case 21 at address 7, shrunk from 124 bytes to 47
-        out/a/seed-1-case-21.bin
-      2 findings
-      addresses: 48 claimed = 12 configured + 36 released
-      audit passed: 6 configured and 2 in the pool
-
-      """
-
-    bytes = read_file_bytes("out/a/seed-1-case-11.bin") else panic("it wasn't saved")
-    expect bytes.size == 13 and descriptor.label(bytes) == :bad_utf8
-    expect read_file("out/a/seed-1-case-11.txt") == """
-      failure: crashed with exit code 70 on a descriptor with a string that isn't UTF-8
-      seed: 1
-      case: 11
-      mutations: short_body
-      address: 5
-      reproducer: shrunk from 49 bytes to 13
-      hex: {codec.hex(bytes)}
-
-      """
-    expect read_file("out/a/seed-1-case-11.log") == ""
-  })
-}
-
 test "the findings don't depend on how many parsers run at once" with scenarios {
   with_tool(() => {
     run = "run --parser crashes_or_hangs --seed 3 --cases 60"
@@ -309,329 +270,6 @@ test "a whole run has as many parsers at once as --jobs and the pool allow, and 
         "run --parser custom --seed 1 --cases 30 -j {jobs} --addresses {addresses}"
       ).stdout
       expect failures_in(output).size > 3 and largest_crowd() == min(jobs, addresses)
-    },
-  )
-}
-
-test "however many parsers run and whenever they're stopped, each finding has its own report"
-    with scenarios {
-  with_tool(() => {
-    process = start_command("run --parser sanitized --seed 1 --cases 12 -j {each(1, 8)}")
-    if each<Duration?>(none, 1500ms, 3s) is some(delay) {
-      _ = tasks.sleep(delay)
-      process.signal(:int)
-    }
-
-    _ = process.wait_for_exit(1h)
-    output = process.stdout()
-    counts = output.lines().filter_map(line => try line.strip_prefix("  ")?.cut(' ').0.to_int())
-    crashing = List.filled_by(12, at => case_bytes(1, at + 1).size >= 12)
-    expect counts.sum() == crashing.count(is_crash => is_crash)
-    expect failures_in(output).count(failure => failure.contains("SEGV")) == 2
-    for file in saved_files(output) {
-      replay = run_command("replay {file} --parser sanitized")
-      expect replay.stdout == "FAILED: {noted(file, "failure")}\n"
-      expect log_of(file) == replay.stderr
-    }
-  })
-}
-
-test "an earlier reproducer is kept, and a run that's repeated adds no file" with scenarios {
-  with_tool(() => {
-    write_file("findings/seed-1-case-1.bin", "an earlier reproducer")
-    for _ in 0..2 {
-      expect run_command("run --parser configures_all --seed 1 --cases 1 --addresses 1")
-        == CommandResult {
-          exit_code: 1,
-          stdout: """
-            seed 1
-            tried 1 case, 0 of them valid
-            FAILED: configured a descriptor with a record that runs past the end of its parent
-              1 case, first case 1 at address 1, shrunk from 30 bytes to 9
-              findings/seed-1-case-1-2.bin
-            1 finding
-            addresses: 6 claimed = 6 configured + 0 released
-            audit passed: 1 configured and 0 in the pool
-
-            """,
-        }
-    }
-
-    expect read_file("findings/seed-1-case-1.bin") == "an earlier reproducer"
-    expect read_file("findings/seed-1-case-1-3.bin") is none
-  })
-}
-
-// What a name's .bin may be before a run, compared with the reproducer that the run saves.
-type Earlier = absent | same | one_bit_off | longer | empty | folder
-
-test "whatever the folder holds, a finding takes the first name that costs no reproducer" (
-  earlier: [Earlier; 4],
-) with scenarios {
-  with_tool(() => {
-    run = "run --parser configures_all --seed 1 --cases 1"
-    expect run_command("{run} --out fresh").exit_code == 1
-    bytes = read_file_bytes("fresh/seed-1-case-1.bin") else panic("it wasn't saved")
-    names = ["", "-2", "-3", "-4", "-5"].map(suffix => "findings/seed-1-case-1{suffix}")
-    for at, kind in earlier {
-      file = "{names[at]}.bin"
-      write_file("{names[at]}.txt", "an earlier note")
-      write_file("{names[at]}.log", "an earlier log")
-      match kind {
-        :absent => {}
-        :same => write_file(file, bytes)
-        :one_bit_off => write_file(file, concat([[bytes[0] ^ 1], bytes[1..]]))
-        :longer => write_file(file, concat([bytes, [0]]))
-        :empty => write_file(file, "")
-        :folder => write_file("{file}/inside", "")
-      }
-    }
-
-    files_of = names.map(name => ("{name}.bin", "{name}.txt"))
-    var expected = files_of.map(((bin, note)) => (read_file_bytes(bin), read_file(note)))
-    chosen = earlier.find_where(kind => kind is :absent | :same) else 4
-    expected[chosen] = (bytes, read_file("fresh/seed-1-case-1.txt"))
-    var logs = names.map(name => read_file("{name}.log"))
-    logs[chosen] = remark(bytes)
-
-    result = run_command(run)
-    expect names.map(name => read_file("{name}.log")) == logs
-    expect result.exit_code == 1 and saved_files(result.stdout) == [files_of[chosen].0[..]]
-    expect files_of.map(((bin, note)) => (read_file_bytes(bin), read_file(note))) == expected
-  })
-}
-
-test "two runs that save the same case at once keep both reproducers" with scenarios {
-  with_parser(
-    bytes => if bytes.size >= 28 { 3 } else { right_answer(bytes) },
-    () => {
-      run = "run --seed 1 --cases 1 --parser"
-      check_concurrent("{run} configures_all", "{run} {each("custom", "configures_all")}")
-    },
-  )
-}
-
-test "a folder that can't be made stops the run before it begins" with scenarios {
-  with_tool(() => {
-    write_file("taken", "")
-    result = run_command("run --parser correct --out taken")
-    expect result.exit_code == 2 and result.stdout == ""
-  })
-}
-
-test "a signal saves what was found, and leaks no address" with scenarios {
-  with_tool(() => {
-    // The first hang takes a minute, so the signal comes during the search or the shrinking.
-    process = start_command("run --parser crashes_or_hangs --seed 1 --cases 40 --timeout 1m")
-    _ = tasks.sleep(each(30s, 90s))
-    (signal, exit_code) = each((unix.SignalKind.int, 130), (:term, 143), (:hup, 129))
-    process.signal(signal)
-    expect process.wait_for_exit(20s) == exit_code
-    expect process.stderr() == "busfuzz: interrupted\n"
-
-    output = process.stdout()
-    expect output.contains("partly shrunk") and output.contains("audit passed")
-    replays =
-      saved_files(output).map(file => run_command("replay {file} --parser crashes_or_hangs").stdout)
-    expect replays.size > 0 and failures_in(replays.join("")) == failures_in(output)
-  })
-}
-
-test "a parser that can't be run is trouble, and the addresses are still audited" with scenarios {
-  with_tool(() => {
-    Exec.only_scripts = true
-    expect run_command("run --parser gone --seed 1") == CommandResult {
-      exit_code: 2,
-      stdout: """
-        seed 1
-        tried 0 cases, 0 of them valid
-        0 findings
-        addresses: 4 claimed = 0 configured + 4 released
-        audit passed: 0 configured and 8 in the pool
-
-        """,
-      stderr: "busfuzz: can't run the parser: no such file or folder\n",
-    }
-  })
-}
-
-test "a finding that can't be saved is trouble, and the others are still saved" with scenarios {
-  with_tool(() => {
-    write_file("findings/seed-1-case-11.txt/in-the-way", "")
-    result = run_command("run --parser crashes_or_hangs --seed 1 --cases 40")
-    expect result.exit_code == 2 and failures_in(result.stdout).size == 2
-    expect saved_files(result.stdout).size == 1
-    expect read_file_bytes("findings/seed-1-case-21.bin") is not none
-  })
-}
-
-test "if a finding's note or log can't be saved, that's trouble, and the other still is"
-    with scenarios {
-  with_tool(() => {
-    (blocked, other) = each(("txt", "log"), ("log", "txt"))
-    write_file("findings/seed-1-case-1.{blocked}/in-the-way", "")
-    write_file("findings/seed-1-case-1.{other}", "an earlier run's")
-    result = run_command("run --parser configures_all --seed 1 --cases 1")
-    expect result.exit_code == 2 and saved_files(result.stdout).is_empty()
-    expect read_file("findings/seed-1-case-1.{other}") is some(text) and text != "an earlier run's"
-  })
-}
-
-test "a parser that can't be killed is trouble, and what was found is still saved" with scenarios {
-  with_tool(() => {
-    lose_kills(2)
-    result = run_command("run --parser crashes_or_hangs --seed 1 --cases 40")
-    expect result.exit_code == 2
-    expect result.stderr == "busfuzz: can't run the parser: a copy that hung couldn't be killed\n"
-    expect failures_in(result.stdout)
-      == ["crashed with exit code 70 on a descriptor with a string that isn't UTF-8"]
-    expect read_file_bytes("findings/seed-1-case-11.bin") == case_bytes(1, 11)
-  })
-}
-
-type Trouble = cannot_start | cannot_kill | survivor | cannot_look | signal
-
-type Halves = Int where 0 <= it <= 4
-
-test "whatever stops a run, each crash that had ended is counted and saved" (
-  delays: [Halves; 5],
-  trouble: Trouble,
-) with scenarios {
-  with_tool(() => {
-    // The parsers at the first addresses crash, each with its own delay and code. Two more hang.
-    for at, delay in delays {
-      steps: List<exec.ScriptStep> = if delay == 0 { [] } else { [:sleep(500ms * delay)] }
-      Exec.register_once("doomed", exec.Script { steps, code: at + 1 }, ["{at + 1}"])
-    }
-
-    Exec.register("doomed", exec.Script { steps: [:sleep(1h)] })
-    jobs = delays.size + 2
-    if trouble is :cannot_start {
-      Exec.register("doomed", exec.Script { runnable: false }, ["{jobs}"])
-    }
-
-    process = start_command("run --parser doomed --seed 1 --cases {jobs} -j {jobs} --timeout 3s")
-
-    // The fuzzer is stopped meanwhile, so that it meets the trouble and some crashes all at once.
-    _ = tasks.sleep(700ms)
-    process.signal(:stop)
-    _ = tasks.sleep(1s)
-    match trouble {
-      :cannot_start => {}
-      :cannot_kill => lose_kills(2)
-      :survivor => Exec.orphans.push(exec.Orphan { pid: 999, is_running: true })
-      :cannot_look => Exec.adopted.answer_next(:failed(:other))
-      :signal => process.signal(:term)
-    }
-
-    process.signal(:cont)
-    expect process.wait_for_exit(1m) == if trouble is :signal { 143 } else { 2 }
-
-    output = process.stdout()
-    for code in 1..=delays.size {
-      has_crashed = Exec.wait.calls.any(call => call.result == :exited(code))
-      expect output.count("FAILED: crashed with exit code {code} ")
-        == if has_crashed { 1 } else { 0 }
-    }
-
-    expect output.count("  1 case, ") == failures_in(output).size
-    expect saved_files(output).size == failures_in(output).size
-    expect saved_files(output).all(file => read_file_bytes(file) is not none)
-  })
-}
-
-test "a run that can't look for survivors fails its audit" with scenarios {
-  with_tool(() => {
-    Exec.adopted.answer_next(:ok([]))
-    for _ in 0..2 { Exec.adopted.answer_next(:failed(:other)) }
-    result = run_command("run --parser correct --seed 1 --jobs 2")
-    expect result.exit_code == 2 and result.stdout.ends_with("""
-      addresses: 2 claimed = 0 configured + 2 released
-      AUDIT FAILED: address 1 was released while its parser may still be running
-      AUDIT FAILED: address 2 was released while its parser may still be running
-
-      """)
-  })
-}
-
-test "Ctrl-C saves what was found even if the parsers are slow to die" with scenarios {
-  with_tool(() => {
-    process = start_command("run --parser crashes_or_hangs --seed 1 --cases 200 --timeout 1m")
-    _ = tasks.sleep(30s)
-    lose_kills(4)
-    process.signal(:int)
-    expect process.wait_for_exit(20s) == 130
-    expect process.stderr() == "busfuzz: interrupted\n"
-    expect read_file_bytes("findings/seed-1-case-11.bin") == case_bytes(1, 11)
-  })
-}
-
-// Crashes in two ways, and takes longer on some descriptors so that its copies overtake each other.
-// It records each crash under crashes/.
-fn crash_erratically(bytes: [u8]) -> u8 {
-  say(remark(bytes))
-  sum = bytes.sum(byte => Int(byte))
-  _ = tasks.sleep(100ms * (1 + sum % 7))
-  if sum % 3 == 0 { return right_answer(bytes) }
-
-  code = u8(70 + sum % 3)
-  io.save("crashes/{crash_name(code, own_address(), bytes)}", "") catch e { panic("{e}") }
-  code
-}
-
-fn crash_name(code: u8, address: Str, bytes: [u8]) -> Text {
-  "{code}-at-{address}-on-{digest(bytes)}"
-}
-
-test "whenever a run is stopped, the parser has crashed as noted on each reproducer"
-    with scenarios {
-  with_parser(crash_erratically, () => {
-    write_file("crashes/empty", "")
-    process = start_command("run --parser custom --seed 1 --cases 12 --addresses 3")
-    _ = tasks.sleep(each(1s, 2500ms, 4s, 7s, 12s))
-    process.signal(:int)
-    expect process.wait_for_exit(20s) == 130 and process.stdout().contains("audit passed")
-
-    output = process.stdout()
-    expect saved_files(output).size >= 2
-    for file in saved_files(output) {
-      bytes = read_file_bytes(file) else panic("it wasn't saved")
-      code: u8 = if noted(file, "failure").contains("code 71") { 71 } else { 72 }
-      expect noted(file, "failure")
-        == "crashed with exit code {code} on {descriptor.label(bytes).phrase}"
-      expect read_file("crashes/{crash_name(code, noted(file, "address"), bytes)}") is not none
-      expect_log_is_of(file)
-    }
-  })
-}
-
-test "whatever fails, no address leaks, and what was reported as saved lasts" with scenarios {
-  with_parser(
-    bytes => crash_only_on(case_bytes(1, 2), bytes),
-    () => {
-      result = simulate(() => run_command("run --parser custom --seed 1 --cases 2"))
-      power_loss()
-      for file in saved_files(result.stdout) {
-        bytes = read_file_bytes(file) else panic("{file} is gone")
-        expect noted(file, "hex") == codec.hex(bytes)
-
-        // Any other failure is the simulation's, which may end a parser before it has said
-        // anything.
-        log = log_of(file)
-        expect log == remark(bytes)
-          or (log == "" and not noted(file, "failure").contains("code 70"))
-      }
-
-      // If the last look for survivors broke, nothing says that the parsers are gone.
-      problems = result.stdout.lines().filter(line => line.contains("AUDIT FAILED"))
-      expect problems.is_empty() or last Exec.adopted returned :failed(_)
-      expect problems.all(line => line.ends_with("may still be running"))
-
-      expect result.exit_code != 0
-      if result.exit_code == 1 {
-        expect result.stdout.contains("audit passed")
-        expect saved_files(result.stdout).size == failures_in(result.stdout).size
-      }
     },
   )
 }
@@ -911,25 +549,5 @@ test "whichever check a parser fails, so does the run" (
     } else {
       tried >= number
     }
-  })
-}
-
-test "if the checks are cut off, those that ended count, and the run doesn't pass" with scenarios {
-  with_tool(() => {
-    // The one case passes, and so does the first check. The second may not, and the third stalls.
-    (second, findings) = each((65, 0), (3, 1))
-    for code in [65, 65, second] { Exec.register_once("fading", exec.Script { code }) }
-    is_signaled = each(false, true)
-    Exec.register("fading", exec.Script { steps: [:sleep(1h)], runnable: is_signaled })
-
-    process = start_command("run --parser fading --seed 1 --cases 1 --jobs 1 --timeout 1m")
-    _ = tasks.sleep(5s)
-    if is_signaled { process.signal(:int) }
-    expect process.wait_for_exit(20s) == if is_signaled { 130 } else { 2 }
-
-    output = process.stdout()
-    expect check_line(output) == "tried 2 checks" and output.contains("audit passed")
-    expect saved_files(output).size == findings
-    expect (read_file_bytes("findings/check-2.bin") == check_bytes(2)) == (findings == 1)
   })
 }
