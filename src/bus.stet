@@ -18,6 +18,9 @@ const max_log_bytes = 65_536
 const patience = 10s
 const poll_interval = 50ms
 
+// How long the news that a parser has ended may take to arrive.
+const news_delay = 50ms
+
 pub data Setup {
   parser: cli.Setting,
   jobs: Int,
@@ -47,10 +50,17 @@ pub Halt is Shown {
 
 const unkillable = Halt.cannot_run("a copy that hung couldn't be killed")
 
-type Attach { tag: Int, lease: Lease, log: List<u8> = [], pid: Int? = none }
+type Attach { tag: Int, lease: Lease }
 
-// A parser has been reported to have ended, but its attach still holds the address.
-data Exit { address: Address, run: exec.RunResult }
+// A parser that hasn't been reported to have ended. `deadline` is when it is, or was, to be killed.
+// It only gets its descriptor in `listen`, so it has none before then.
+type Running { pid: Int?, log: List<u8> = [], deadline: Duration? = none }
+
+// A parser that has been reported to have ended, in the report `run`.
+type Exit { address: Address, pid: Int?, response: Response, run: ProofOnly<exec.RunResult> }
+  // That report says that the parser is gone, and the response is as it ended.
+  claim is_gone(@run) and @response.outcome == outcome_of(@run)
+  claim (@response.outcome is :configured) == (@run.status is :exited(0))
 
 pub type Bus {
   setup: Setup,
@@ -58,13 +68,13 @@ pub type Bus {
   parsers: Children<Address>,
   watch: Watch,
   attaches: Map<Address, Attach>,
-  // Every time limit goes by this, and none is left to the standard library's clock.
+  // A parser's timeout and `patience` go by this. Only a start has a limit by the system's clock.
   stopwatch: Stopwatch,
-  // When each parser that hasn't been reported to have ended is, or was, to be killed.
-  deadlines: Map<Address, Duration> = Map(),
-  // A parser only gets its descriptor in `listen`, so its time mustn't begin to run before then.
-  untimed: List<Address> = [],
+  // When its end is reported, a parser moves from `running` to `exits`, which are in that order.
+  running: Map<Address, Running> = Map(),
   exits: List<Exit> = [],
+  // If it has no outcome, as when it couldn't start, it leaves this instead. The first one is kept.
+  trouble: Halt? = none,
   // These were settled by the `wait` that halted the bus, so it couldn't return them.
   unreported: List<Ended> = [],
 }
@@ -135,28 +145,43 @@ fn Bus.stop_parsers(edit self) -> List<Address> {
   @attaches.keys().filter(address => parsers.has(address))
 }
 
-fn Bus.next_event(edit self) -> children.Event<Address>? {
-  event = @parsers.next()
-  if event is some(:error(address, bytes)) { @hear(address, bytes) }
-  if event is some(:exited(address, _)) { _ = @deadlines.swap_remove(address) }
-  event
-}
-
 // Takes a piece of what the parser at this address has written to standard error.
 fn Bus.hear(edit self, address: Address, bytes: [u8]) {
   // The attach keeps exactly the last 65,536 bytes, and no other attach gets any of them.
-  spec written = (old @attaches)[address].log + bytes
-  claim @attaches[address].log == written[max(written.size - 65_536, 0)..]
-  claim every other, attach in old @attaches {
-    other == address or @attaches[other].log == attach.log
+  spec written = (old @running)[address].log + bytes
+  claim @running[address].log == written[max(written.size - 65_536, 0)..]
+  claim every other, parser in old @running {
+    other == address or @running[other].log == parser.log
   }
+
+  claim @exits == old @exits
 
   // A verdict doesn't depend on whether the output could be shown.
   if @setup.shows_output { _ = Stderr.write(bytes) }
 
-  edit attach = @attaches.get(address) else panic("each parser has an attach")
-  attach.log.extend(bytes)
-  if attach.log.size > max_log_bytes { attach.log.remove_range(0, attach.log.size - max_log_bytes) }
+  edit log = @running[address].log
+  log.extend(bytes)
+  if log.size > max_log_bytes { log.remove_range(0, log.size - max_log_bytes) }
+}
+
+// Takes the report that the parser at this address has ended. Nothing else reads such a report.
+fn Bus.note_exit(edit self, address: Address, run: exec.RunResult) {
+  // The response has that parser's own log.
+  claim if is_gone(run) {
+    @exits.last() is some(exit)
+      and exit.address == address
+      and exit.response.log == (old @running)[address].log
+  }
+
+  Running { pid, log, deadline: _ } =
+    @running.swap_remove(address) else panic("each parser ends once")
+  outcome = outcome_of(run) catch halt {
+    if @trouble is none { @trouble = halt }
+    return
+  }
+
+  response = Response.new(outcome, log, @setup.markers)
+  @exits.push(Exit { address, pid, response, run: proof_only(run) })
 }
 
 // How many attaches hold an address.
@@ -177,16 +202,10 @@ pub fn Bus.has_room_at(self, address: Address) -> Bool {
 pub fn Bus.pending(self) -> List<Pending> {
   // No parser that's known to be gone is left out.
   claim every exit in @exits {
-    if is_gone(exit.run) {
-      result.has(Pending { tag: @attaches[exit.address].tag, outcome: outcome_of(exit.run) })
-    }
+    result.has(Pending { tag: @attaches[exit.address].tag, outcome: exit.response.outcome })
   }
 
-  @exits.filter_map(exit => {
-    // This one has no outcome, and the next `wait` halts the bus for it.
-    outcome = outcome_of(exit.run) catch _ { return none }
-    Pending { tag: @attaches[exit.address].tag, outcome }
-  })
+  @exits.map(exit => Pending { tag: @attaches[exit.address].tag, outcome: exit.response.outcome })
 }
 
 // Starts a parser on the descriptor. A later `wait` says how it ended, or that it couldn't start.
@@ -202,7 +221,7 @@ pub fn Bus.attach(edit self, tag: Int, address: Address, descriptor: [u8]) {
 
   // Any parser that ends meanwhile is left for `wait`.
   claim @load() == (old self).load() + 1
-  claim has_all_news(@exits, old @exits)
+  claim @has_all_news(old self)
 
   lease = @pool.claim_address(address) else panic("there is room at this address")
   if @attaches.put(address, Attach { tag, lease }) is not none {
@@ -210,21 +229,24 @@ pub fn Bus.attach(edit self, tag: Int, address: Address, descriptor: [u8]) {
   }
 
   started = @start(address)
-  if started is :started(child) { @attaches[address].pid = Exec.pid(child) }
+  pid: Int? = if started is :started(child) { Exec.pid(child) } else { none }
+  @running[address] = Running { pid }
+
+  // The library would time its wait for a kill by the system's clock, and so give up during a
+  // suspension. `has_stuck_parser` times it instead.
   stop = exec.StopOptions { after_kill: forever }
   if not @parsers.add(address, started, stop: stop) { panic("an address has two parsers") }
 
   // A parser that didn't start has no input, and `wait` reports that.
   if @parsers.send(address, descriptor) is :full { panic("a new parser has nothing queued") }
   @parsers.close(address)
-  @untimed.push(address)
 }
 
 // Starts a parser. If a suspension makes that time out, the parser is killed, so this starts
 // another.
 fn Bus.start(edit self, address: Address) -> exec.StartResult {
   claim before start_parser(_, at) { at == address }
-  claim has_all_news(@exits, old @exits)
+  claim @has_all_news(old self)
 
   // Two parsers never run at this address at once.
   claim before start_parser(_, _) {
@@ -233,6 +255,8 @@ fn Bus.start(edit self, address: Address) -> exec.StartResult {
 
   setup = copy @setup
   loop {
+    invariant @has_all_news(old self)
+
     (began, earlier) = (Clock.monotonic(), @stopwatch.elapsed)
 
     // Starts take most of a run's time. A parser that waited for them on a full pipe could seem
@@ -269,20 +293,12 @@ pub fn Bus.wait(edit self) -> List<Ended> {
   require not @is_idle()
 
   // An address is only given up on the news that its own parser is gone, and as that parser ended.
-  claim before Bus.settle(_, address, outcome) {
-    any outcome_of(run) returned judged {
-      judged == outcome
-        and was_heard(Exit { address, run }, (old @exits))
-        and is_gone(run)
-        and (outcome is :configured) == (run.status is :exited(0))
-    }
-  }
-
+  claim before Bus.settle(_, exit) { was_heard(exit, old @exits) }
   claim if succeeds { @exits.is_empty() }
 
   // That news isn't enough, since it also comes for a parser whose processes were given up on. So
   // the last look for those came after all the news, and found none.
-  claim before Bus.settle(_, _, _) {
+  claim before Bus.settle(_, _) {
     Bus.wait_for_survivors returned _
       and if old @watch is :watching(inherited) {
         after Children.wait returned _ { Exec.adopted called }
@@ -299,10 +315,7 @@ pub fn Bus.wait(edit self) -> List<Ended> {
   }
 
   // If a parser can't be killed or run, the bus halts.
-  claim if succeeds {
-    not @has_stuck_parser() and (old @exits).all(exit => is_gone(exit.run))
-  }
-
+  claim if succeeds { not @has_stuck_parser() and old @trouble is none }
   claim if succeeds {
     every Children<Address>.next(_) returned event {
       if event is some(:exited(_, run)) { is_gone(run) }
@@ -310,9 +323,9 @@ pub fn Bus.wait(edit self) -> List<Ended> {
   }
 
   // An exit that was heard during an attach mustn't hide newer news, such as a start that failed.
-  if not @exits.is_empty() { tasks.limit_waits(0s, () => @listen()) }
-  while @exits.is_empty() and not @has_stuck_parser() and not tasks.is_canceled() {
-    invariant has_all_news(@exits, old @exits)
+  if @has_news() { tasks.limit_waits(0s, () => @listen()) }
+  while not @has_news() and not @has_stuck_parser() and not tasks.is_canceled() {
+    invariant @has_all_news(old self)
 
     @listen()
   }
@@ -322,20 +335,9 @@ pub fn Bus.wait(edit self) -> List<Ended> {
   @wait_for_survivors()
   if @has_stuck_parser() { fail unkillable }
 
-  exits = replace(edit @exits, [])
-  var ended = List<Ended>(), halt: Halt? = none
-  for at, exit in exits {
-    invariant halt is not none or exits[..at].all(earlier => is_gone(earlier.run))
-
-    outcome = outcome_of(exit.run) catch reason {
-      if halt is none { halt = reason }
-      continue
-    }
-
-    ended.push(@settle(exit.address, outcome))
-  }
-
-  if halt is some(reason) {
+  var ended = List<Ended>()
+  for exit in replace(edit @exits, []) { ended.push(@settle(exit)) }
+  if @trouble is some(reason) {
     @unreported.append(ended)
     fail reason
   }
@@ -343,37 +345,46 @@ pub fn Bus.wait(edit self) -> List<Ended> {
   ended
 }
 
+fn Bus.has_news(self) -> Bool { not @exits.is_empty() or @trouble is not none }
+
+// Whether a parser has outlived its kill for too long, with no report of its end.
 fn Bus.has_stuck_parser(self) -> Bool {
-  @deadlines.any((_, deadline) => @stopwatch.elapsed >= deadline + patience)
+  @running.any(
+    (_, parser) => parser.deadline is some(deadline) and @stopwatch.elapsed >= deadline + patience
+  )
 }
 
 // Returns the attaches whose parsers had ended when the bus halted, and that no `wait` returned.
 // Any that still hold an address keep it until the bus shuts down.
 pub fn Bus.last_endings(edit self) -> List<Ended> {
-  // The news that a parser has ended takes a moment to arrive.
-  tasks.uncanceled(poll_interval, () => @listen_until_canceled())
+  tasks.uncanceled(news_delay, () => @listen_until_canceled())
 
   var ended = replace(edit @unreported, [])
-  for Exit { address, run } in replace(edit @exits, []) {
-    outcome = outcome_of(run) catch _ { continue }
-    attach = @attaches[address]
-
-    // The SIGHUP, SIGINT or SIGTERM that interrupted the fuzzer may have been sent to a parser too.
-    if tasks.is_canceled() and outcome is :killed(1 | 2 | 15) { continue }
-
-    // A parser that outlived its kill is reported like one that didn't, but it hasn't ended.
-    if outcome is :hung and attach.pid is some(pid) and @watch.sees(pid) { continue }
-
-    response = Response.new(outcome, attach.log, @setup.markers)
-    ended.push(Ended { tag: attach.tag, address, response })
+  for exit in replace(edit @exits, []) {
+    if not @may_be_cut_off(exit) { ended.push(@ending_of(exit)) }
   }
 
   ended
 }
 
+// Whether an exit that came as the bus halted may not be the parser's own answer.
+fn Bus.may_be_cut_off(self, exit: Exit) -> Bool {
+  match exit.response.outcome {
+    // The SIGHUP, SIGINT or SIGTERM that interrupted the fuzzer may have been sent to a parser too.
+    :killed(1 | 2 | 15) => tasks.is_canceled()
+    // A parser that outlived its kill is reported like one that didn't, but it hasn't ended.
+    :hung => exit.pid is some(pid) and @watch.sees(pid)
+    else => false
+  }
+}
+
+fn Bus.ending_of(self, take exit: Exit) -> Ended {
+  Ended { tag: @attaches[exit.address].tag, address: exit.address, response: take exit.response }
+}
+
 // Waits until no process of a parser that has ended is still running, or else halts the bus.
 fn Bus.wait_for_survivors(edit self) {
-  claim has_all_news(@exits, old @exits)
+  claim @has_all_news(old self)
 
   deadline = @stopwatch.elapsed + patience
   while @watch.find_survivor() is some(survivor) {
@@ -386,14 +397,18 @@ fn Bus.wait_for_survivors(edit self) {
   }
 }
 
-// Waits a moment for the parsers to write or to end, and adds those that have ended to `exits`.
+// Waits a moment for the parsers to write or to end, and takes in whatever they did.
 fn Bus.listen(edit self) {
-  claim has_all_news(@exits, old @exits)
+  claim @has_all_news(old self)
 
   pause = @keep_time()
   tasks.limit_waits(pause, () => @parsers.wait())
-  while @next_event() is some(event) {
-    if event is :exited(address, run) { @exits.push(Exit { address, run }) }
+  while @parsers.next() is some(event) {
+    match event {
+      :error(address, bytes) => @hear(address, bytes)
+      :exited(address, run) => @note_exit(address, run)
+      :output(_, _) | :writable(_) => {}  // Output isn't piped, and each input is sent at once.
+    }
   }
 }
 
@@ -402,10 +417,11 @@ fn Bus.keep_time(edit self) -> Duration {
   earlier = @stopwatch.elapsed
   @stopwatch.tick(Clock.monotonic())
   now = @stopwatch.elapsed
-  while @untimed.pop() is some(address) { @deadlines[address] = now + @setup.timeout }
 
   var pause = tick_interval
-  for address, deadline in @deadlines {
+  for address, edit parser in @running {
+    deadline = parser.deadline else now + @setup.timeout
+    parser.deadline = deadline
     if earlier < deadline <= now { @parsers.set_time_limit(address, 0s) }
     if deadline > now { pause = min(pause, deadline - now) }
   }
@@ -414,7 +430,7 @@ fn Bus.keep_time(edit self) -> Duration {
 }
 
 fn Bus.listen_until_canceled(edit self) {
-  claim has_all_news(@exits, old @exits)
+  claim @has_all_news(old self)
 
   while not tasks.is_canceled() { @listen() }
 }
@@ -422,36 +438,52 @@ fn Bus.listen_until_canceled(edit self) {
 spec fn was_heard(exit: Exit, earlier: [Exit]) -> Bool {
   earlier.has(exit)
     or any Children<Address>.next(_) returned event {
-      event is some(:exited(address, run)) and exit == Exit { address, run }
+      event is some(:exited(address, run)) and address == exit.address and run == exit.run
     }
 }
 
-// Whether `exits` has the earlier ones and those that have been reported since, and no others.
-spec fn has_all_news(exits: [Exit], earlier: [Exit]) -> Bool {
-  (every exit in exits { was_heard(exit, earlier) })
-    and (every exit in earlier { exits.has(exit) })
+// Whether this has the earlier exits and trouble, those that have been reported since, and no other
+// exits.
+spec fn Bus.has_all_news(self, earlier: Bus) -> Bool {
+  (every exit in @exits { was_heard(exit, earlier.exits) })
+    and (every exit in earlier.exits { @exits.has(exit) })
+    and (earlier.trouble is none or @trouble is not none)
     and every Children<Address>.next(_) returned event {
-      if event is some(:exited(address, run)) { exits.has(Exit { address, run }) }
+      if event is some(:exited(address, run)) {
+        if is_gone(run) {
+          any exit in @exits { exit.address == address and exit.run == run }
+        } else {
+          @trouble is not none
+        }
+      }
     }
 }
 
-fn Bus.settle(edit self, address: Address, outcome: Outcome) -> Ended {
+fn Bus.settle(edit self, take exit: Exit) -> Ended {
+  spec address = (old exit).address
+  spec outcome = (old exit).response.outcome
+
   // A device keeps its address exactly when the parser configured it.
   claim (Pool.configure called) == (outcome is :configured)
   claim (Pool.release called) == (outcome is not :configured)
 
   // The attach that ends is the one at this address, and every other keeps its own.
   claim result.tag == (old @attaches)[address].tag
-  claim result.address == address and result.response.outcome == outcome
-  claim result.response.log == (old @attaches)[address].log
+  claim result.address == address and result.response == (old exit).response
   claim every other: Address {
     @attaches.has(other) == (other != address and (old @attaches).has(other))
   }
 
-  Attach { tag, lease, log, pid: _ } =
-    @attaches.swap_remove(address) else panic("each parser has an attach")
-  if outcome is :configured { @pool.configure(take lease) } else { @pool.release(take lease) }
-  Ended { tag, address, response: Response.new(outcome, log, @setup.markers) }
+  ended = @ending_of(exit)
+  Attach { tag: _, lease } =
+    @attaches.swap_remove(ended.address) else panic("each parser has an attach")
+  if ended.response.outcome is :configured {
+    @pool.configure(take lease)
+  } else {
+    @pool.release(take lease)
+  }
+
+  ended
 }
 
 // A parser is gone if it ended by itself, or if it was killed for hanging and wasn't given up on.
@@ -478,7 +510,8 @@ fn outcome_of(run: exec.RunResult) -> Outcome {
   match run.status {
     :exited(code) => Outcome.of_exit_code(code)
     :killed(signal) => :killed(signal)
-    // Its address can't safely go to another attach, so there must be no more of them.
+    // The library is told never to give up on a kill, so it's `has_stuck_parser` that finds such a
+    // parser. But its report can still say that it did, and then the address isn't safe to reuse.
     :timed_out if run.stop_result is some(:timed_out) => fail unkillable
     :timed_out => :hung
     :canceled => fail Halt.interrupted

@@ -313,7 +313,7 @@ test "a parser is read while others are being started" {
   Exec.register_once("parser", saying(["early"], 3))
   with_bus(setup(4, 4), (edit bus) => {
     for address in 1..=4 { bus.attach(address, address, "descriptor".bytes) }
-    expect bus.attaches[1].log == "early".bytes
+    expect bus.running[1].log == "early".bytes
   })
 }
 
@@ -381,7 +381,7 @@ test "after a halt, a hang counts unless its own parser has outlived the kill" {
   is_own = each(false, true)
   with_bus(setup(4, 4), (edit bus) => {
     bus.attach(4, 4, "descriptor".bytes)
-    own = bus.attaches[4].pid else panic("it has started")
+    own = bus.running[4].pid else panic("it has started")
     Exec.orphans.push(exec.Orphan { pid: if is_own { own } else { own + 1 }, is_running: true })
     expect bus.wait() fails :cannot_run(_)
     expect bus.last_endings().map(each => each.response.outcome is :hung)
