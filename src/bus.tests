@@ -1,11 +1,13 @@
 // The parsers here are scripts in simulated time, and each address has its own.
+import cli
 import exec { FakeExec, FakeStreams, Script, Scripts }
 import net
 import system { FakeEnv }
+import tasks
 import ./audit { Audit }
 import ./pool { Ledger }
 
-fn parsers() -> FakeExec {
+fn scripts() -> FakeExec {
   var fake = FakeExec.new()
   fake.register("parser", Script { steps: [:read_to_end, :sleep(3s)] }, ["1"])
   fake.register("parser", Script { steps: [:read_to_end, :sleep(2s)], code: 65 }, ["2"])
@@ -15,7 +17,7 @@ fn parsers() -> FakeExec {
 }
 
 with Env = FakeEnv { vars: Map(), arguments: ["--parser", "parser"] },
-  Exec, Scripts = parsers(),
+  Exec, Scripts = scripts(),
   Net = FakeStreams.new(),
   Ledger = Audit.new()
 
@@ -23,9 +25,9 @@ data Arguments { parser: cli.Setting }
 
 Arguments is cli.Cli
 
-fn setup(jobs: Size, addresses: Address) -> Setup {
+fn setup(jobs: Size, addresses: Address, timeout: Duration = 10s) -> Setup {
   arguments = cli.read<Arguments>("test") catch e { panic("{e}") }
-  Setup { parser: arguments.parser, jobs, addresses, timeout: 10s }
+  Setup { parser: Parser { program: arguments.parser, timeout }, jobs, addresses }
 }
 
 // Runs that many attaches, as many at once as there is room for.
@@ -36,7 +38,7 @@ fn attach_many(
   timeout: Duration = 10s,
 ) -> List<Ended> {
   var ended = List<Ended>(), started = 0
-  with_bus(Setup { ..setup(jobs, addresses), timeout }, (edit bus) => {
+  with_bus(setup(jobs, addresses, timeout), (edit bus) => {
     while ended.size < count {
       while started < count and bus.vacancy() is some(address) {
         started += 1
@@ -313,7 +315,7 @@ test "a parser is read while others are being started" {
   Exec.register_once("parser", saying(["early"], 3))
   with_bus(setup(4, 4), (edit bus) => {
     for address in 1..=4 { bus.attach(address, address, "descriptor".bytes) }
-    expect bus.running[1].log == "early".bytes
+    expect parsers.running_log(bus.parsers, 1) == "early".bytes
   })
 }
 
@@ -353,7 +355,7 @@ test "a start that fails halts the next wait, even if another parser has already
     bus.attach(3, 3, "descriptor".bytes)
     _ = tasks.sleep(2s)
     for address in 1..=2 { bus.attach(address, address, "descriptor".bytes) }
-    expect bus.exits.size == 1
+    expect bus.parsers.exits.size == 1
 
     Exec.spawn.answer_next(:not_runnable)
     bus.attach(4, 4, "descriptor".bytes)
@@ -364,7 +366,7 @@ test "a start that fails halts the next wait, even if another parser has already
 test "a wait that halts still settles the parsers that are gone, and hands each over once" {
   with_bus(setup(4, 4), (edit bus) => {
     for address in [1, 3] { bus.attach(address, address, "descriptor".bytes) }
-    tasks.limit_waits(4s, () => bus.listen_until_canceled())
+    parsers.listen_for(edit bus.parsers, 4s)
     Exec.spawn.answer_next(:not_runnable)
     bus.attach(2, 2, "descriptor".bytes)
     expect bus.wait() fails :cannot_run(_)
@@ -381,7 +383,7 @@ test "after a halt, a hang counts unless its own parser has outlived the kill" {
   is_own = each(false, true)
   with_bus(setup(4, 4), (edit bus) => {
     bus.attach(4, 4, "descriptor".bytes)
-    own = bus.running[4].pid else panic("it has started")
+    own = parsers.running_pid(bus.parsers, 4) else panic("it has started")
     Exec.orphans.push(exec.Orphan { pid: if is_own { own } else { own + 1 }, is_running: true })
     expect bus.wait() fails :cannot_run(_)
     expect bus.last_endings().map(each => each.response.outcome is :hung)

@@ -2,10 +2,11 @@
 import io
 import tasks
 import ./audit { Audit }
-import ./bus { Bus, Halt, Setup, with_bus }
+import ./bus { Bus, Setup, with_bus }
 import ./checks
 import ./findings { Finding, shrink_all }
 import ./generator { Series }
+import ./parsers { Halt }
 import ./pool { Address, Ledger }
 import ./search { Search, have_all_passed }
 import ./stopwatch { despite_suspension }

@@ -9,6 +9,7 @@ import ./bus { Setup, with_bus }
 import ./campaign { Conclusion }
 import ./findings
 import ./generator { CaseNumber }
+import ./parsers { Parser }
 import ./pool { Address, Ledger }
 import ./stopwatch { despite_suspension }
 import ./verdict { Response }
@@ -82,18 +83,19 @@ fn as_typed(markers: Markers) -> List<List<u8>> {
 }
 
 fn fuzz(options: Run) -> Conclusion {
-  Run { parser, cases, jobs, addresses, timeout, fail_fast, .. } = options
+  Run { cases, jobs, addresses, timeout, fail_fast, .. } = options
   seed = options.seed else Random.bytes(8).load_le64(0)
   folder: Path = if options.out is some(out) { out.path() } else { "findings" }
-  markers = as_typed(options.markers)
-  campaign.run(Setup { parser, jobs, addresses, timeout, markers }, seed, cases, fail_fast, folder)
+  parser = Parser { program: options.parser, timeout, markers: as_typed(options.markers) }
+  campaign.run(Setup { parser, jobs, addresses }, seed, cases, fail_fast, folder)
 }
 
 fn replay(file: Path, options: Replay) -> Conclusion {
-  Replay { parser, address, timeout, .. } = options
+  Replay { address, timeout, .. } = options
   markers = as_typed(options.markers)
   bytes = despite_suspension(() => io.read(file))
-  setup = Setup { parser, jobs: 1, addresses: address, timeout, markers, shows_output: true }
+  parser = Parser { program: options.parser, timeout, markers, shows_output: true }
+  setup = Setup { parser, jobs: 1, addresses: address }
   var response: Response? = none
   with Ledger = Audit.new() {
     with_bus(setup, (edit bus) => {

@@ -4,7 +4,7 @@
 // that doesn't die, and reports the parser as ended all the same. The fuzzer adopts such orphans,
 // so it can see for itself whether any is still running.
 import exec { Exec }
-import ./bus { Halt }
+import ./parsers { Halt }
 
 // `inherited` lists the children that the fuzzer began with, such as the tee of `> >(tee log)`.
 pub type Watch = watching(inherited: List<Int>) | unsupported
