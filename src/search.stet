@@ -1,6 +1,6 @@
 // Tries a series of cases on the parser, and keeps the first few cases for each way in which it
 // fails.
-import ./bus { Bus, Ended, Pending }
+import ./bus { Bus, Ended }
 import ./generator { Case, Series }
 import ./pool { Address }
 import ./verdict { Outcome, Response, Verdict }
@@ -127,11 +127,9 @@ pub spec fn have_all_passed(series: Series) -> Bool {
 
 // Filling the bus takes a while, so it may hear of a failure long before the search records it.
 fn Search.must_stop(self, bus: Bus) -> Bool {
-  @has_stopped() or (@fail_fast and bus.pending().any(pending => @is_failure(pending)))
-}
-
-fn Search.is_failure(self, pending: Pending) -> Bool {
-  Verdict { outcome: pending.outcome, clue: :label(@running[pending.tag].label) }.is_failure()
+  @has_stopped()
+    or (@fail_fast
+      and bus.pending().any(each => each.outcome.is_failure_on(@running[each.tag].label)))
 }
 
 spec fn Search.count_of(self, verdict: Verdict) -> Int { @by_verdict.get(verdict)?.count else 0 }

@@ -45,7 +45,7 @@ test "a number after a colon is only left out if the word before that colon was"
   expect of("Assertion 9::4 N:5 7:a:8 [:40] [5:3]") == "Assertion N::4 N:5 N:a:8 [:40] [N:N]"
 }
 
-// Takes the ticket's four steps one after another, a byte at a time.
+// Takes the four steps that NOTES.md gives for a signature one after another, a byte at a time.
 fn normalize_plainly(line: [u8]) -> List<u8> {
   var bytes = List<u8>()
   for byte in line {

@@ -38,9 +38,7 @@ pub fn Watch.may_have_survivors(self) -> Bool {
     == (self is :watching(inherited)
       and not (last Exec.adopted returned :ok(running) and running.all(pid => inherited.has(pid))))
 
-  :watching(inherited) = self else return false
-  running = orphans() catch _ { return true }
-  running.any(pid => not inherited.has(pid))
+  (@find_survivor() is not none) catch _ { true }
 }
 
 // Whether this process is seen to be running though it was reported to have ended.

@@ -12,6 +12,15 @@ pub fn Outcome.of_exit_code(code: Int) -> Outcome {
   if code == 0 { :configured } else if code == rejection_code { :rejected } else { :exited(code) }
 }
 
+// Whether this is a failure on a descriptor with that label, whatever the parser wrote.
+pub fn Outcome.is_failure_on(self, label: Label) -> Bool {
+  match self {
+    :configured => label is not :valid
+    :rejected => label is :valid
+    :exited(_) | :killed(_) | :hung => true
+  }
+}
+
 // What came of one attach. `log` is the end of what the parser wrote to standard error.
 pub type Response {
   pub readonly outcome: Outcome,
@@ -60,10 +69,9 @@ pub fn judge(bytes: [u8], response: Response) -> Verdict {
 }
 
 pub fn Verdict.is_failure(self) -> Bool {
-  match @outcome {
-    :configured => @clue is not :label(:valid)
-    :rejected => @clue is :label(:valid)
-    :exited(_) | :killed(_) | :hung => true
+  match @clue {
+    :signature(_) => true  // Only a crash has one.
+    :label(label) => @outcome.is_failure_on(label)
   }
 }
 
