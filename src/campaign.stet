@@ -100,12 +100,12 @@ fn try_series(
 }
 
 fn tried_line(search: Search, size: Int) -> Text {
-  var line = "tried {search.series.counted(search.tried)}"
+  var line = "tried {search.series.counted(search.tried.count)}"
   if search.series is :checks { return line }
 
-  line.add(", {search.valid.with_commas()} of them valid")
-  if search.has_stopped() and search.tried < size {
-    line.add(", and stopped with {(size - search.tried).with_commas()} untried")
+  line.add(", {search.tried.valid.with_commas()} of them valid")
+  if search.has_stopped() and search.tried.count < size {
+    line.add(", and stopped with {(size - search.tried.count).with_commas()} untried")
   }
 
   line

@@ -3,7 +3,7 @@ import codec
 import io
 import ./bus { Bus }
 import ./generator { Case }
-import ./search { Failure, Sighting }
+import ./search { Failure, Sighting, Tally }
 import ./shrinker { Shrinker }
 import ./stopwatch { despite_suspension }
 import ./verdict { Response, judge }
@@ -113,7 +113,7 @@ fn Finding.name(self) -> Text {
 }
 
 pub fn Finding.summary(self) -> Text {
-  Failure { verdict, sightings, count, valid } = @failure
+  Failure { verdict, sightings, cases: Tally { count, valid } } = @failure
   Sighting { case, address, .. } = @sighting()
   var cases = case.series.counted(count)
   if verdict.clue is :signature(_) { cases.add(" ({valid.with_commas()} valid)") }

@@ -14,7 +14,8 @@ fn crash_on_case_1(seed: u64) -> Finding {
   response = saying("the search", crash.outcome)
   sightings: List<Sighting> = [Sighting { case, address: 3, response }]
   valid = if case.label is :valid { 1 } else { 0 }
-  Finding.new(Failure { verdict: judge(case.bytes, response), sightings, count: 1, valid })
+  cases = Tally { count: 1, valid }
+  Finding.new(Failure { verdict: judge(case.bytes, response), sightings, cases })
 }
 
 // Saves the finding, and returns the reproducer and the note that are then on the disk.

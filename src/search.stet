@@ -1,6 +1,7 @@
 // Tries a series of cases on the parser, and keeps the first few cases for each way in which it
 // fails.
 import ./bus { Bus, Ended }
+import ./descriptor { Label }
 import ./generator { Case, Series }
 import ./pool { Address }
 import ./verdict { Outcome, Response, Verdict }
@@ -13,16 +14,22 @@ pub data Sighting { case: Case, address: Address, response: Response }
 
 fn Sighting.verdict(self) -> Verdict { Verdict.of(@case.label, @response) }
 
-// `count` cases got this verdict, and `valid` of them are valid. `sightings` has the first of them,
-// by number.
-pub data Failure { verdict: Verdict, sightings: List<Sighting>, count: Int, valid: Int }
+// `count` cases, of which `valid` are valid.
+pub data Tally { count: Int = 0, valid: Int = 0 }
+
+fn Tally.add(edit self, label: Label) {
+  @count += 1
+  if label is :valid { @valid += 1 }
+}
+
+// `cases` counts those that got this verdict, and `sightings` has the first of them, by number.
+pub data Failure { verdict: Verdict, sightings: List<Sighting>, cases: Tally = Tally {} }
   where not sightings.is_empty() and sightings.all(each => each.verdict() == verdict)
 
 pub type Search {
   pub readonly series: Series,
   fail_fast: Bool,
-  pub readonly tried: Int = 0,
-  pub readonly valid: Int = 0,
+  pub readonly tried: Tally = Tally {},
   by_verdict: Map<Verdict, Failure> = Map(),
   running: Map<Int, Case> = Map(),
 }
@@ -65,7 +72,7 @@ pub fn Search.run(edit self, edit bus: Bus, last: Int) {
   // No case is skipped or repeated, and each that began is judged.
   claim before Bus.attach(_, number, _, _) { number == Bus.attach.calls.size + 1 }
   claim if succeeds {
-    @tried == old @tried + (old bus).load() + Bus.attach.calls.size
+    @tried.count == old @tried.count + (old bus).load() + Bus.attach.calls.size
   }
 
   // A failure that's reported is never forgotten, even if the bus then halts.
@@ -75,11 +82,11 @@ pub fn Search.run(edit self, edit bus: Bus, last: Int) {
   while (started < last and not @has_stopped()) or not bus.is_idle() {
     invariant @has_failures() == ((old self).has_failures() or not have_all_passed(@series))
     invariant Bus.attach.calls.size == started and started <= max(last, 0)
-    invariant @tried + bus.load() == old @tried + (old bus).load() + started
+    invariant @tried.count + bus.load() == old @tried.count + (old bus).load() + started
 
     while started < last and not @must_stop(bus) and bus.vacancy() is some(address) {
       invariant Bus.attach.calls.size == started and started <= max(last, 0)
-      invariant @tried + bus.load() == old @tried + (old bus).load() + started
+      invariant @tried.count + bus.load() == old @tried.count + (old bus).load() + started
 
       started += 1
       case = @series.case(started)
@@ -98,12 +105,12 @@ pub fn Search.run(edit self, edit bus: Bus, last: Int) {
 
 fn Search.record_all(edit self, attaches: [Ended]) {
   claim @has_failures() == ((old self).has_failures() or not all_pass(@series, attaches))
-  claim @tried == old @tried + attaches.size
+  claim @tried.count == old @tried.count + attaches.size
 
   for at, ended in attaches {
     invariant @has_failures()
       == ((old self).has_failures() or not all_pass(@series, attaches[..at]))
-    invariant @tried == old @tried + at
+    invariant @tried.count == old @tried.count + at
 
     case = @running.swap_remove(ended.tag) else panic("each attach has a case")
     @record(Sighting { case, address: ended.address, response: ended.response })
@@ -132,7 +139,9 @@ fn Search.must_stop(self, bus: Bus) -> Bool {
       and bus.pending().any(each => each.outcome.is_failure_on(@running[each.tag].label)))
 }
 
-spec fn Search.count_of(self, verdict: Verdict) -> Int { @by_verdict.get(verdict)?.count else 0 }
+spec fn Search.count_of(self, verdict: Verdict) -> Int {
+  @by_verdict.get(verdict)?.cases.count else 0
+}
 
 fn Search.record(edit self, take sighting: Sighting) {
   // A failing case is counted once, under its own verdict, and a passing one isn't counted.
@@ -142,29 +151,27 @@ fn Search.record(edit self, take sighting: Sighting) {
         + if way == (old sighting).verdict() and way.is_failure() { 1 } else { 0 }
   }
 
-  @tried += 1
-  valid = if sighting.case.label is :valid { 1 } else { 0 }
-  @valid += valid
+  label = sighting.case.label
+  @tried.add(label)
   verdict = sighting.verdict()
   if not verdict.is_failure() { return }
 
   if edit @by_verdict.get(verdict) is some(failure) {
-    failure.add(sighting)
+    failure.keep(sighting)
   } else {
-    @by_verdict[verdict] = Failure { verdict, sightings: [sighting], count: 1, valid }
+    @by_verdict[verdict] = Failure { verdict, sightings: [sighting] }
   }
+
+  @by_verdict[verdict].cases.add(label)
 }
 
-fn Failure.add(edit self, take sighting: Sighting) {
+fn Failure.keep(edit self, take sighting: Sighting) {
   require sighting.verdict() == @verdict
-
-  if sighting.case.label is :valid { @valid += 1 }
 
   // Parsers end in any order. Going by the case's number keeps that from changing the findings.
   at = @sightings.count(earlier => earlier.case.number < sighting.case.number)
   @sightings.insert(at, sighting)
   @sightings.truncate(max_sightings)
-  @count += 1
 }
 
 pub fn Search.failures(self) -> List<Failure> {

@@ -1,5 +1,4 @@
 import random
-import ./descriptor { Label }
 import ./generator { generate }
 import ./verdict { Outcome }
 
@@ -17,13 +16,13 @@ test "each failure keeps its ten lowest cases, in whatever order the parsers end
     search.record(Sighting { case, address: 1 + case.number % 127, response })
   }
 
-  expect search.failures().sum(failure => failure.count) == cases.size
+  expect search.failures().sum(failure => failure.cases.count) == cases.size
   expect search.failures().map(failure => failure.sightings[0].case.number).is_sorted()
   for failure in search.failures() {
     alike = cases.filter(case => failure.verdict.clue == :label(case.label))
     lowest = alike.map(case => case.number).sorted()
     expect failure.sightings.map(each => each.case.number) == lowest.first_items(10)
-    expect failure.count == alike.size
+    expect failure.cases.count == alike.size
     expect failure.sightings.all(each => each.address == 1 + each.case.number % 127)
   }
 }
@@ -59,8 +58,8 @@ test "each failing case is counted in exactly one failure, in whatever order the
   expect search.failures().size == groups.size
   for at, cases in groups.values() {
     failure = search.failures()[at]
-    expect failure.count == cases.size
-    expect failure.valid == cases.count(case => case.label is :valid)
+    expect failure.cases.count == cases.size
+    expect failure.cases.valid == cases.count(case => case.label is :valid)
     expect failure.sightings.map(each => each.case.number)
       == cases.first_items(10).map(case => case.number)
   }
