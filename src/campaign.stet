@@ -3,12 +3,11 @@ import io
 import tasks
 import ./audit { Audit }
 import ./bus { Bus, Setup, with_bus }
-import ./checks
 import ./findings { Finding, shrink_all }
-import ./generator { Series }
 import ./parsers { Halt }
 import ./pool { Address, Ledger }
 import ./search { Search, have_all_passed }
+import ./series { Series }
 import ./stopwatch { despite_suspension }
 
 // `trouble` means that the run wasn't whole, whatever it found.
@@ -31,7 +30,7 @@ pub fn run(setup: Setup, seed: u64, cases: Int, fail_fast: Bool, folder: Path) -
 
   // A run passes only if every case and all 18 checks were tried and passed.
   claim if succeeds and result is :passed {
-    have_passed(:cases(seed), cases) and have_passed(:checks, 18)
+    have_passed(:cases(seed, cases), cases) and have_passed(:checks, 18)
   }
 
   // A folder that can't be made should stop the run before it has any findings to lose.
@@ -57,16 +56,16 @@ pub fn run(setup: Setup, seed: u64, cases: Int, fail_fast: Bool, folder: Path) -
 }
 
 spec fn have_passed(wanted: Series, count: Int) -> Bool {
-  any try_series(_, series, size, _, _) returned true { series == wanted and size == count }
+  any try_series(_, series, _, _) returned true { series == wanted and series.size() == count }
 }
 
 fn explore(edit bus: Bus, seed: u64, cases: Int, fail_fast: Bool, edit found: List<Finding>) {
   claim if succeeds and found.is_empty() {
-    have_passed(:cases(seed), cases) and have_passed(:checks, 18)
+    have_passed(:cases(seed, cases), cases) and have_passed(:checks, 18)
   }
 
-  if try_series(edit bus, :cases(seed), cases, fail_fast, edit found) {
-    _ = try_series(edit bus, :checks, checks.descriptors.size, fail_fast, edit found)
+  if try_series(edit bus, :cases(seed, cases), fail_fast, edit found) {
+    _ = try_series(edit bus, :checks, fail_fast, edit found)
   }
 
   shrink_all(edit found, edit bus)
@@ -74,41 +73,25 @@ fn explore(edit bus: Bus, seed: u64, cases: Int, fail_fast: Bool, edit found: Li
 
 // Returns whether all passed. Even if the bus halts, this prints how many were tried, and sets
 // `found` to their failures.
-fn try_series(
-  edit bus: Bus,
-  series: Series,
-  size: Int,
-  fail_fast: Bool,
-  edit found: List<Finding>,
-) -> Bool {
+fn try_series(edit bus: Bus, series: Series, fail_fast: Bool, edit found: List<Finding>) -> Bool {
   claim if succeeds {
     result == found.is_empty() and result == have_all_passed(series)
   }
 
-  claim if succeeds and result { Bus.attach.calls.size == max(size, 0) and bus.is_idle() }
+  claim if succeeds and result {
+    Bus.attach.calls.size == max(series.size(), 0) and bus.is_idle()
+  }
 
   // The checks never follow a halt.
   claim if succeeds { Bus.wait never failed }
   claim before Bus.attach(_, _, _, _) { Bus.wait never failed }
 
   var search = Search.new(series, fail_fast), halt: Halt? = none
-  search.run(edit bus, size) catch reason { halt = reason }
-  Console.print(tried_line(search, size))
+  search.run(edit bus) catch reason { halt = reason }
+  Console.print(series.tried_line(search.tried, search.has_stopped()))
   found = search.failures().map(failure => Finding.new(failure))
   if halt is some(reason) { fail reason }
   found.is_empty()
-}
-
-fn tried_line(search: Search, size: Int) -> Text {
-  var line = "tried {search.series.counted(search.tried.count)}"
-  if search.series is :checks { return line }
-
-  line.add(", {search.tried.valid.with_commas()} of them valid")
-  if search.has_stopped() and search.tried.count < size {
-    line.add(", and stopped with {(size - search.tried.count).with_commas()} untried")
-  }
-
-  line
 }
 
 // Prints and saves the findings, and returns whether all were saved.

@@ -2,8 +2,8 @@
 import codec
 import io
 import ./bus { Bus }
-import ./generator { Case }
-import ./search { Failure, Sighting, Tally }
+import ./search { Failure, Sighting }
+import ./series { Tally }
 import ./shrinker { Shrinker }
 import ./stopwatch { despite_suspension }
 import ./verdict { Response, judge }
@@ -104,14 +104,6 @@ fn Finding.shrinking(self) -> Text {
   }
 }
 
-fn Finding.name(self) -> Text {
-  case = @sighting().case
-  match case.series {
-    :cases(seed) => "seed-{seed}-case-{case.number}"
-    :checks => "check-{case.number}"
-  }
-}
-
 pub fn Finding.summary(self) -> Text {
   Failure { verdict, sightings, cases: Tally { count, valid } } = @failure
   Sighting { case, address, .. } = @sighting()
@@ -126,7 +118,7 @@ fn Finding.note(self) -> Text {
   Sighting { case, address, .. } = @sighting()
   var note = """
     failure: {@failure.verdict.describe()}
-    {origin_of(case)}
+    {case.origin()}
     address: {address}
     reproducer: {@shrinking()}
     hex: {codec.hex(@reproducer())}
@@ -136,17 +128,6 @@ fn Finding.note(self) -> Text {
   // The first line doesn't give the label if it has a signature.
   if @failure.verdict.clue is :signature(_) { note.add("label: {case.label.phrase}\n") }
   note
-}
-
-// Returns the lines of a note that say where its case came from.
-fn origin_of(case: Case) -> Text {
-  :cases(seed) = case.series else return "check: {case.number}"
-  mutations = case.mutations.map(mutation => mutation.name).join(", ")
-  """
-    seed: {seed}
-    case: {case.number}
-    mutations: {if mutations.is_empty() { "none" } else { mutations }}
-    """
 }
 
 // Whether the search or the shrinker was told that the parser failed in this way on those bytes, in
@@ -168,10 +149,10 @@ pub fn Finding.save(self, folder: Path) -> Path {
   // Another reproducer's note and log are left alone.
   claim before Finding.save_note_and_log(_, _, _) { last save_unless_taken returned true }
 
-  var name = @name(), number = 1
+  var name = @sighting().case.name(), number = 1
   while not despite_suspension(() => save_unless_taken("{folder}/{name}.bin", @reproducer())) {
     number += 1
-    name = "{@name()}-{number}"
+    name = "{@sighting().case.name()}-{number}"
   }
 
   despite_suspension(() => @save_note_and_log(folder, name))

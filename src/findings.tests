@@ -1,5 +1,6 @@
 import system { FakeDisk }
 import ./generator { generate }
+import ./series { case_of }
 import ./verdict { Outcome, judge }
 
 with Fs, Disk, FileInfo, FileControl = FakeDisk.new()
@@ -10,7 +11,7 @@ const crash = saying("a crash", :killed(11))
 const rejection = saying("a rejection", :rejected)
 
 fn crash_on_case_1(seed: u64) -> Finding {
-  case = generate(seed, 1)
+  case = case_of(seed, 1)
   response = saying("the search", crash.outcome)
   sightings: List<Sighting> = [Sighting { case, address: 3, response }]
   valid = if case.label is :valid { 1 } else { 0 }
@@ -21,7 +22,7 @@ fn crash_on_case_1(seed: u64) -> Finding {
 // Saves the finding, and returns the reproducer and the note that are then on the disk.
 fn saved(finding: Finding) -> (List<u8>, Text) {
   io.make_folders("out")
-  :cases(seed) = finding.sighting().case.series else panic("it's a seed's case")
+  :cases(seed, _) = finding.sighting().case.series else panic("it's a seed's case")
   bytes = io.read(finding.save("out"))
   (bytes, io.read_text("out/seed-{seed}-case-1.txt"))
 }

@@ -1,10 +1,9 @@
-// Makes each case from a seed and its number: a valid descriptor, with up to three mutations.
+// Makes each case's descriptor from a seed and its number: a valid one, with up to three mutations.
 //
 // Saved findings name their cases by seed and number. So any change to what is drawn here or in
 // draft.stet, or to the order of the draws, makes those names mean other descriptors.
 import random { Rng }
-import ./checks
-import ./descriptor { Kind, Label, max_depth }
+import ./descriptor { Kind, max_depth }
 import ./draft { Draft, Record, random_record, random_string, string_of }
 
 pub type CaseNumber = Int where it >= 1, "has to be at least 1"
@@ -21,43 +20,11 @@ pub type Mutation =
   | long_string
   | garbled_string
 
-// A run tries a seed's cases, and then the checks. Those are Cases too, since the same rules hold.
-pub type Series = cases(seed: u64) | checks
-
-pub fn Series.noun(self) -> Str {
-  if self is :checks { "check" } else { "case" }
-}
-
-// Returns a phrase such as "2 cases".
-pub fn Series.counted(self, count: Int) -> Text { count.with_noun(@noun(), "{@noun()}s") }
-
-pub fn Series.case(self, number: CaseNumber) -> Case {
-  claim result.series == self and result.number == number
-  claim match self {
-    :cases(seed) => result == generate(seed, number)
-    :checks => result.bytes == checks.descriptors[number - 1]
-  }
-
-  if self is :cases(seed) { return generate(seed, number) }
-  bytes = checks.descriptors[number - 1]
-  Case { series: :checks, number, mutations: [], label: descriptor.label(bytes), bytes }
-}
-
-pub type Case {
-  pub readonly series: Series,
-  pub readonly number: CaseNumber,
-  pub readonly mutations: List<Mutation>,
-  pub readonly bytes: List<u8>,
-  pub readonly label: Label,
-}
-  // The label is that of the finished bytes, so it has passed the length check.
-  claim @label == descriptor.label(@bytes)
+// A descriptor, and the mutations that made it from a valid one.
+pub data Mutant { mutations: List<Mutation>, bytes: List<u8> }
 
 // Each case has a random stream of its own, so it doesn't depend on which others were made.
-pub fn generate(seed: u64, number: CaseNumber) -> Case uses nothing {
-  // A finding is saved under these, so they have to be the ones that make its descriptor again.
-  claim result.series == :cases(seed) and result.number == number
-
+pub fn generate(seed: u64, number: CaseNumber) -> Mutant uses nothing {
   var rng = random.stream(seed, number)
   var outline = Draft.random(edit rng)
   mutations = List.filled_by(pick(edit rng, [0, 1, 1, 1, 1, 1, 2, 2, 3]), _ => {
@@ -67,7 +34,7 @@ pub fn generate(seed: u64, number: CaseNumber) -> Case uses nothing {
   for mutation in mutations { mutate_records(edit outline, edit rng, mutation) }
   var bytes = outline.encode()
   for mutation in mutations { mutate_bytes(edit bytes, edit rng, mutation) }
-  Case { series: :cases(seed), number, mutations, label: descriptor.label(bytes), bytes }
+  Mutant { mutations, bytes }
 }
 
 fn pick<T: Copy>(edit rng: Rng, choices: [T]) -> T { choices[rng.below(choices.size)] }

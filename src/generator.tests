@@ -1,8 +1,10 @@
 import codec
 import sha256
+import ./descriptor { Label }
+import ./series { Case, case_of }
 
 fn first_cases(seed: u64, count: Size) -> List<Case> {
-  List.filled_by(count, index => generate(seed, index + 1))
+  List.filled_by(count, index => case_of(seed, index + 1))
 }
 
 fn digest(cases: [Case]) -> Text {
@@ -18,8 +20,8 @@ test "a seed gives the descriptors that it always has" {
 }
 
 test "each bit of a seed and of a number has the effect that it always has" {
-  expect digest(List.filled_by(64, bit => generate(u64(1) << bit, 1))) == "dbf495596e6e86a1"
-  expect digest(List.filled_by(63, bit => generate(1, 1 << bit))) == "26fa155ebd11f84a"
+  expect digest(List.filled_by(64, bit => case_of(u64(1) << bit, 1))) == "dbf495596e6e86a1"
+  expect digest(List.filled_by(63, bit => case_of(1, 1 << bit))) == "26fa155ebd11f84a"
 }
 
 test "a case is the same whatever was generated before it" (seed: u64, number: CaseNumber) {
@@ -34,7 +36,7 @@ test "other seeds and other numbers give other descriptors" {
 }
 
 test "a label agrees with the length field" (seed: u64, number: CaseNumber) {
-  case = generate(seed, number)
+  case = case_of(seed, number)
   is_length_right = case.bytes.size >= 4 and case.bytes.le16(0) == u16.of(case.bytes.size)
   expect is_length_right == (case.label is not :no_header | :wrong_length)
   if case.mutations.is_empty() { expect case.label == :valid }

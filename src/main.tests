@@ -6,6 +6,7 @@ import ./descriptor
 import ./samples
 import ./scenes/results { failures_in }
 import ./scenes/stock_parsers { case_bytes, play_stock_parser }
+import ./series { case_of }
 
 // Runs the scene on a machine that has the fuzzer and the stock parsers.
 pub fn with_tool(scene: fn()) {
@@ -28,7 +29,7 @@ pub fn with_parser(parser: concurrent fn([u8]) -> u8, scene: fn()) {
 pub type FewJobs = Int where 1 <= it <= 8
 
 pub fn count_labeled(label: descriptor.Label, seed: u64, cases: Size) -> Int {
-  List.filled_by(cases, at => generator.generate(seed, at + 1)).count(case => case.label == label)
+  List.filled_by(cases, at => case_of(seed, at + 1)).count(case => case.label == label)
 }
 
 // The next kills are reported as sent, but never arrive, as for a parser that's stuck in a driver.

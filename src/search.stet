@@ -1,9 +1,8 @@
 // Tries a series of cases on the parser, and keeps the first few cases for each way in which it
 // fails.
 import ./bus { Bus, Ended }
-import ./descriptor { Label }
-import ./generator { Case, Series }
 import ./pool { Address }
+import ./series { Case, Series, Tally }
 import ./verdict { Outcome, Response, Verdict }
 
 // A failure's first case may be a fluke, so this many are kept to be shrunk.
@@ -13,14 +12,6 @@ const max_sightings = 10
 pub data Sighting { case: Case, address: Address, response: Response }
 
 fn Sighting.verdict(self) -> Verdict { Verdict.of(@case.label, @response) }
-
-// `count` cases, of which `valid` are valid.
-pub data Tally { count: Int = 0, valid: Int = 0 }
-
-fn Tally.add(edit self, label: Label) {
-  @count += 1
-  if label is :valid { @valid += 1 }
-}
 
 // `cases` counts those that got this verdict, and `sightings` has the first of them, by number.
 pub data Failure { verdict: Verdict, sightings: List<Sighting>, cases: Tally = Tally {} }
@@ -44,12 +35,12 @@ pub fn Search.has_failures(self) -> Bool { not @by_verdict.is_empty() }
 // Whether a failure has ended the search.
 pub fn Search.has_stopped(self) -> Bool { @fail_fast and @has_failures() }
 
-// Tries the cases from 1 to `last`. If a failure ends the search, the cases that are running still
+// Tries the series' cases in order. If a failure ends the search, the cases that are running still
 // end and count. If the bus halts, every case that had ended by then still counts.
-pub fn Search.run(edit self, edit bus: Bus, last: Int) {
+pub fn Search.run(edit self, edit bus: Bus) {
   // The parser gets exactly the descriptor that the series and the case's number name.
   claim before Bus.attach(_, number, _, descriptor) {
-    1 <= number <= last and descriptor == (old @series).case(number).bytes
+    1 <= number <= (old @series).size() and descriptor == (old @series).case(number).bytes
   }
 
   // With `fail_fast`, no case begins once the bus has reported a failure, or even heard of one.
@@ -66,7 +57,7 @@ pub fn Search.run(edit self, edit bus: Bus, last: Int) {
   // Nothing but a failure stops the search, and no case that began is left running.
   claim @has_stopped()
     == ((old self).has_stopped() or (old @fail_fast and not have_all_passed(old @series)))
-  claim if succeeds and not @has_stopped() { Bus.attach.calls.size == max(last, 0) }
+  claim if succeeds and not @has_stopped() { Bus.attach.calls.size == max(@series.size(), 0) }
   claim if succeeds { bus.is_idle() and Bus.wait never failed }
 
   // No case is skipped or repeated, and each that began is judged.
@@ -78,6 +69,7 @@ pub fn Search.run(edit self, edit bus: Bus, last: Int) {
   // A failure that's reported is never forgotten, even if the bus then halts.
   claim @has_failures() == ((old self).has_failures() or not have_all_passed(old @series))
 
+  last = @series.size()
   var started = 0
   while (started < last and not @has_stopped()) or not bus.is_idle() {
     invariant @has_failures() == ((old self).has_failures() or not have_all_passed(@series))

@@ -1,14 +1,16 @@
 import random
-import ./generator { generate }
+import ./descriptor { Label }
+import ./series { case_of }
 import ./verdict { Outcome }
 
 test "each failure keeps its ten lowest cases, in whatever order the parsers end" (
   numbers: List<u8>,
   is_long: Bool,
 ) {
-  var search = Search.new(:cases(1)), cases = numbers.map(number => generate(1, Int(number) + 1))
+  var search = Search.new(:cases(1, 256))
+  var cases = numbers.map(number => case_of(1, Int(number) + 1))
   if is_long {
-    cases.append(List.filled_by(60, at => generate(1, 1 + at * 37 % 60)))
+    cases.append(List.filled_by(60, at => case_of(1, 1 + at * 37 % 60)))
   }
 
   response = Response.new(:hung, [])
@@ -39,17 +41,17 @@ test "each failing case is counted in exactly one failure, in whatever order the
     outcome: Outcome = [Outcome.exited(1), :killed(6), :hung][habit % 3]
     log = ["", "Assertion a failed in {at}", "Assertion b"][habit / 3]
     response = Response.new(outcome, copy log.bytes)
-    sightings.push(Sighting { case: generate(seed, at + 1), address: 1, response })
+    sightings.push(Sighting { case: case_of(seed, at + 1), address: 1, response })
   }
 
-  var rng = random.new(seed), search = Search.new(:cases(seed))
+  var rng = random.new(seed), search = Search.new(:cases(seed, habits.size))
   rng.shuffle(edit sightings)
   for sighting in sightings { search.record(sighting) }
 
   // Cases belong together by their habit if they have a signature, and else by ending and label.
   var groups = Map<(Int, Label?), List<Case>>()
   for at, habit in habits {
-    case = generate(seed, at + 1)
+    case = case_of(seed, at + 1)
     is_signed = habit >= 3 and habit % 3 != 2
     key: (Int, Label?) = if is_signed { (habit, none) } else { (habit % 3, case.label) }
     groups.get_or_insert(key, []).push(case)
