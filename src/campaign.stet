@@ -4,11 +4,13 @@ import tasks
 import ./audit { Audit }
 import ./bus { Bus, Setup, with_bus }
 import ./findings { Finding, shrink_all }
-import ./parsers { Halt }
 import ./pool { Address, Ledger }
-import ./search { Search, have_all_passed }
+import ./search { try_series }
 import ./series { Series }
 import ./stopwatch { despite_suspension }
+
+// What a run is to try.
+pub data Plan { seed: u64, cases: Int, fail_fast: Bool }
 
 // `trouble` means that the run wasn't whole, whatever it found.
 pub table Conclusion | exit_code: u8 {
@@ -18,7 +20,7 @@ pub table Conclusion | exit_code: u8 {
 }
 
 // Even if the bus halts, this saves what was found until then, and audits the addresses.
-pub fn run(setup: Setup, seed: u64, cases: Int, fail_fast: Bool, folder: Path) -> Conclusion {
+pub fn run(setup: Setup, plan: Plan, folder: Path) -> Conclusion {
   // A run only passes or fails if the bus never halted, all was saved and the audit passed.
   claim if succeeds {
     (result is not :trouble)
@@ -29,20 +31,15 @@ pub fn run(setup: Setup, seed: u64, cases: Int, fail_fast: Bool, folder: Path) -
   claim if succeeds and result is not :trouble { (result is :failed) == (Finding.save called) }
 
   // A run passes only if every case and all 18 checks were tried and passed.
-  claim if succeeds and result is :passed {
-    have_passed(:cases(seed, cases), cases) and have_passed(:checks, 18)
-  }
+  claim if succeeds and result is :passed { has_passed_all(plan) }
 
   // A folder that can't be made should stop the run before it has any findings to lose.
   despite_suspension(() => io.make_folders(folder))
-  Console.print("seed {seed}")
+  Console.print("seed {plan.seed}")
 
   var found = List<Finding>(), audit = Audit.new(), is_whole = true
   with Ledger = edit audit {
-    with_bus(
-      setup,
-      (edit bus) => explore(edit bus, seed, cases, fail_fast, edit found),
-    ) catch halt {
+    with_bus(setup, (edit bus) => explore(edit bus, plan, edit found)) catch halt {
       Log.line("busfuzz: {halt}")
       is_whole = false
     }
@@ -55,43 +52,29 @@ pub fn run(setup: Setup, seed: u64, cases: Int, fail_fast: Bool, folder: Path) -
   if found.is_empty() { :passed } else { :failed }
 }
 
-spec fn have_passed(wanted: Series, count: Int) -> Bool {
-  any try_series(_, series, _, _) returned true { series == wanted and series.size() == count }
+spec fn has_passed_all(plan: Plan) -> Bool {
+  has_passed(:cases(plan.seed, plan.cases), plan.cases) and has_passed(:checks, 18)
 }
 
-fn explore(edit bus: Bus, seed: u64, cases: Int, fail_fast: Bool, edit found: List<Finding>) {
-  claim if succeeds and found.is_empty() {
-    have_passed(:cases(seed, cases), cases) and have_passed(:checks, 18)
-  }
-
-  if try_series(edit bus, :cases(seed, cases), fail_fast, edit found) {
-    _ = try_series(edit bus, :checks, fail_fast, edit found)
-  }
-
-  shrink_all(edit found, edit bus)
+spec fn has_passed(series: Series, count: Int) -> Bool {
+  series.size() == count
+    and any try_series(_, _, _) returned search { search.series == series and search.has_passed() }
 }
 
-// Returns whether all passed. Even if the bus halts, this prints how many were tried, and sets
-// `found` to their failures.
-fn try_series(edit bus: Bus, series: Series, fail_fast: Bool, edit found: List<Finding>) -> Bool {
-  claim if succeeds {
-    result == found.is_empty() and result == have_all_passed(series)
+// Searches for failures and shrinks them. If the bus halts, `found` has them as far as they got.
+fn explore(edit bus: Bus, plan: Plan, edit found: List<Finding>) {
+  claim if succeeds { found.is_empty() == has_passed_all(plan) }
+
+  var search = try_series(edit bus, :cases(plan.seed, plan.cases), plan.fail_fast)
+  Console.print(search.tried_line())
+  if search.has_passed() {
+    search = try_series(edit bus, :checks, plan.fail_fast)
+    Console.print(search.tried_line())
   }
 
-  claim if succeeds and result {
-    Bus.attach.calls.size == max(series.size(), 0) and bus.is_idle()
-  }
-
-  // The checks never follow a halt.
-  claim if succeeds { Bus.wait never failed }
-  claim before Bus.attach(_, _, _, _) { Bus.wait never failed }
-
-  var search = Search.new(series, fail_fast), halt: Halt? = none
-  search.run(edit bus) catch reason { halt = reason }
-  Console.print(series.tried_line(search.tried, search.has_stopped()))
   found = search.failures().map(failure => Finding.new(failure))
-  if halt is some(reason) { fail reason }
-  found.is_empty()
+  if search.halt is some(reason) { fail reason }
+  shrink_all(edit found, edit bus)
 }
 
 // Prints and saves the findings, and returns whether all were saved.

@@ -6,7 +6,7 @@ import sockets
 import system { Stdout }
 import ./audit { Audit }
 import ./bus { Setup, with_bus }
-import ./campaign { Conclusion }
+import ./campaign { Conclusion, Plan }
 import ./findings
 import ./generator { CaseNumber }
 import ./parsers { Parser }
@@ -87,7 +87,7 @@ fn fuzz(options: Run) -> Conclusion {
   seed = options.seed else Random.bytes(8).load_le64(0)
   folder: Path = if options.out is some(out) { out.path() } else { "findings" }
   parser = Parser { program: options.parser, timeout, markers: as_typed(options.markers) }
-  campaign.run(Setup { parser, jobs, addresses }, seed, cases, fail_fast, folder)
+  campaign.run(Setup { parser, jobs, addresses }, Plan { seed, cases, fail_fast }, folder)
 }
 
 fn replay(file: Path, options: Replay) -> Conclusion {

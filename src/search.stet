@@ -1,6 +1,7 @@
 // Tries a series of cases on the parser, and keeps the first few cases for each way in which it
 // fails.
 import ./bus { Bus, Ended }
+import ./parsers { Halt }
 import ./pool { Address }
 import ./series { Case, Series, Tally }
 import ./verdict { Outcome, Response, Verdict }
@@ -20,24 +21,43 @@ pub data Failure { verdict: Verdict, sightings: List<Sighting>, cases: Tally = T
 pub type Search {
   pub readonly series: Series,
   fail_fast: Bool,
-  pub readonly tried: Tally = Tally {},
+  tried: Tally = Tally {},
+  pub readonly halt: Halt? = none,  // why the bus halted, if it did
   by_verdict: Map<Verdict, Failure> = Map(),
   running: Map<Int, Case> = Map(),
 }
   claim every number, case in @running { number >= 1 and case.label == @series.case(number).label }
 
-pub fn Search.new(series: Series, fail_fast: Bool = false) -> Search {
-  Search { series, fail_fast }
+// Returns the finished search. If the bus halts, that has the halt and what was found until then.
+pub fn try_series(edit bus: Bus, series: Series, fail_fast: Bool) -> Search {
+  claim result.series == series and result.has_failures() == not have_all_passed(series)
+  claim if result.has_passed() {
+    Bus.attach.calls.size == max(series.size(), 0) and bus.is_idle()
+  }
+
+  // No halt is hidden, so the checks never follow one.
+  claim if result.halt is none { Bus.wait never failed }
+  claim before Bus.attach(_, _, _, _) { Bus.wait never failed }
+
+  var search = Search.new(series, fail_fast)
+  search.run(edit bus) catch halt { search.halt = halt }
+  search
 }
 
-pub fn Search.has_failures(self) -> Bool { not @by_verdict.is_empty() }
+fn Search.new(series: Series, fail_fast: Bool = false) -> Search { Search { series, fail_fast } }
+
+fn Search.has_failures(self) -> Bool { not @by_verdict.is_empty() }
+
+pub fn Search.has_passed(self) -> Bool { @halt is none and not @has_failures() }
 
 // Whether a failure has ended the search.
-pub fn Search.has_stopped(self) -> Bool { @fail_fast and @has_failures() }
+fn Search.has_stopped(self) -> Bool { @fail_fast and @has_failures() }
+
+pub fn Search.tried_line(self) -> Text { @series.tried_line(@tried, @has_stopped()) }
 
 // Tries the series' cases in order. If a failure ends the search, the cases that are running still
 // end and count. If the bus halts, every case that had ended by then still counts.
-pub fn Search.run(edit self, edit bus: Bus) {
+fn Search.run(edit self, edit bus: Bus) {
   // The parser gets exactly the descriptor that the series and the case's number name.
   claim before Bus.attach(_, number, _, descriptor) {
     1 <= number <= (old @series).size() and descriptor == (old @series).case(number).bytes
@@ -119,7 +139,7 @@ spec fn all_pass(series: Series, attaches: [Ended]) -> Bool {
   every ended in attaches { passes(series, ended.tag, ended.response.outcome) }
 }
 
-pub spec fn have_all_passed(series: Series) -> Bool {
+spec fn have_all_passed(series: Series) -> Bool {
   (every Bus.wait(_) returned attaches { all_pass(series, attaches) })
     and every Bus.last_endings(_) returned attaches { all_pass(series, attaches) }
 }
