@@ -24,7 +24,7 @@ pub fn run(setup: Setup, plan: Plan, folder: Path) -> Conclusion {
   // A run only passes or fails if the bus never halted, all was saved and the audit passed.
   claim if succeeds {
     (result is not :trouble)
-      == (with_bus never failed and report returned true and print_audit returned true)
+      == (with_bus never failed and print_and_save returned true and print_audit returned true)
   }
 
   // A parser with a finding never passes, and one with none never fails.
@@ -46,7 +46,7 @@ pub fn run(setup: Setup, plan: Plan, folder: Path) -> Conclusion {
   }
 
   // Killing the parsers may have used up the 5 seconds that `as_cleanup` allows after a signal.
-  is_saved = tasks.uncanceled(forever, () => report(found, folder))
+  is_saved = tasks.uncanceled(forever, () => print_and_save(found, folder))
   is_balanced = print_audit(audit, setup.addresses)
   if not (is_whole and is_saved and is_balanced) { return :trouble }
   if found.is_empty() { :passed } else { :failed }
@@ -78,7 +78,7 @@ fn explore(edit bus: Bus, plan: Plan, edit found: List<Finding>) {
 }
 
 // Prints and saves the findings, and returns whether all were saved.
-fn report(found: [Finding], folder: Path) -> Bool {
+fn print_and_save(found: [Finding], folder: Path) -> Bool {
   claim Finding.save.calls.size == found.size
   claim result == (Finding.save never failed)
 

@@ -4,7 +4,7 @@ import io
 import ./bus { Bus }
 import ./search { Failure, Sighting }
 import ./series { Tally }
-import ./shrinker { Shrinker }
+import ./shrinker { Shrinker, Stage }
 import ./stopwatch { despite_suspension }
 import ./verdict { Response, judge }
 
@@ -35,7 +35,7 @@ fn shrinker_for(failure: Failure, position: Size) -> Shrinker {
 }
 
 // Takes the parser's response to the shrinker's candidate.
-fn Finding.report(edit self, response: Response) {
+fn Finding.take_response(edit self, response: Response) {
   require not @shrinker.is_done()
 
   // A case gives way to the very next one, exactly when its last run ends in another way.
@@ -43,30 +43,25 @@ fn Finding.report(edit self, response: Response) {
     and judge((old @shrinker).candidate, response) != (old @failure).verdict
   claim @flukes == min(old @flukes + if is_fluke { 1 } else { 0 }, @failure.sightings.size - 1)
 
-  @shrinker.report(response)
+  @shrinker.take_response(response)
   if @shrinker.stage is :unrepeatable and @flukes + 1 < @failure.sightings.size {
     @flukes += 1
     @shrinker = shrinker_for(@failure, @flukes)
   }
 }
 
-// Returns the case that's being shrunk, or that was. If none repeated, it's the first.
-fn Finding.sighting(self) -> read Sighting {
-  @failure.sightings[if @shrinker.stage is :unrepeatable { 0 } else { @flukes }]
-}
-
 // Shrinks all the findings at once. Each has one attach at a time, so its result doesn't depend on
 // timing. A case stays at the address where it failed, since that may matter to the parser.
 pub fn shrink_all(edit findings: [Finding], edit bus: Bus) {
   // A shrinker is only ever told how a parser has just ended.
-  claim before Shrinker.report(_, response) {
+  claim before Shrinker.take_response(_, response) {
     last Bus.wait returned attaches and attaches.any(ended => ended.response == response)
   }
 
   while findings.any(finding => not finding.shrinker.is_done()) {
     for index, edit finding in findings {
       if finding.is_attached or finding.shrinker.is_done() { continue }
-      address = finding.sighting().address
+      address = finding.reproducer().sighting.address
       if not bus.has_room_at(address) { continue }
       bus.attach(index, address, finding.shrinker.candidate)
       finding.is_attached = true
@@ -74,30 +69,37 @@ pub fn shrink_all(edit findings: [Finding], edit bus: Bus) {
 
     for ended in bus.wait() {
       edit finding = findings[ended.tag]
-      finding.report(ended.response)
+      finding.take_response(ended.response)
       finding.is_attached = false
     }
   }
 }
 
-// If a failure comes and goes, the cuts that seemed to keep it can't be trusted.
-fn Finding.reproducer(self) -> [u8] {
-  claim if @shrinker.stage is :unrepeatable { result == @failure.sightings[0].case.bytes }
-  claim if @shrinker.stage is not :unrepeatable { result == @shrinker.smallest }
+// What a finding has to show: these bytes, shrunk from the sighting's case as far as `stage` says,
+// and what the parser wrote as it failed on them.
+data Reproducer { sighting: read Sighting, stage: Stage, bytes: [u8], log: [u8] }
 
-  if @shrinker.stage is :unrepeatable { @sighting().case.bytes } else { @shrinker.smallest }
+fn Finding.reproducer(self) -> Reproducer {
+  claim if @shrinker.stage is :unrepeatable { result.bytes == @failure.sightings[0].case.bytes }
+  claim if @shrinker.stage is not :unrepeatable { result.bytes == @shrinker.smallest }
+
+  // If a failure comes and goes, the cuts that seemed to keep it can't be trusted.
+  stage = @shrinker.stage
+  if stage is :unrepeatable {
+    first = @failure.sightings[0]
+    return Reproducer { sighting: first, stage, bytes: first.case.bytes, log: first.response.log }
+  }
+
+  sighting = @failure.sightings[@flukes]
+  Reproducer { sighting, stage, bytes: @shrinker.smallest, log: @shrinker.log }
 }
 
-// Returns what the parser wrote as it failed on the reproducer.
-fn Finding.log(self) -> [u8] {
-  if @shrinker.stage is :unrepeatable { @sighting().response.log } else { @shrinker.log }
-}
-
-fn Finding.shrinking(self) -> Text {
-  original = @sighting().case.bytes.size.with_noun("byte", "bytes")
-  size = @reproducer().size.with_commas()
-  match @shrinker.stage {
-    :minimal if @reproducer() == @sighting().case.bytes => "already minimal at {original}"
+fn describe_shrinking(reproducer: Reproducer) -> Text {
+  case = reproducer.sighting.case
+  original = case.bytes.size.with_noun("byte", "bytes")
+  size = reproducer.bytes.size.with_commas()
+  match reproducer.stage {
+    :minimal if reproducer.bytes == case.bytes => "already minimal at {original}"
     :minimal => "shrunk from {original} to {size}"
     :shrinking | :confirming => "partly shrunk from {original} to {size}"
     :unrepeatable => "left at {original}, since the failure didn't always repeat"
@@ -106,22 +108,25 @@ fn Finding.shrinking(self) -> Text {
 
 pub fn Finding.summary(self) -> Text {
   Failure { verdict, sightings, cases: Tally { count, valid } } = @failure
-  Sighting { case, address, .. } = @sighting()
+  reproducer = @reproducer()
+  Sighting { case, address, .. } = reproducer.sighting
   var cases = case.series.counted(count)
   if verdict.clue is :signature(_) { cases.add(" ({valid.with_commas()} valid)") }
   which = if case.number == sightings[0].case.number { "first" } else { "such as" }
+  shrinking = describe_shrinking(reproducer)
   "FAILED: {verdict.describe()}\n"
-    + "  {cases}, {which} {case.series.noun()} {case.number} at address {address}, {@shrinking()}"
+    + "  {cases}, {which} {case.series.noun()} {case.number} at address {address}, {shrinking}"
 }
 
 fn Finding.note(self) -> Text {
-  Sighting { case, address, .. } = @sighting()
+  reproducer = @reproducer()
+  Sighting { case, address, .. } = reproducer.sighting
   var note = """
     failure: {@failure.verdict.describe()}
     {case.origin()}
     address: {address}
-    reproducer: {@shrinking()}
-    hex: {codec.hex(@reproducer())}
+    reproducer: {describe_shrinking(reproducer)}
+    hex: {codec.hex(reproducer.bytes)}
 
     """
 
@@ -143,16 +148,17 @@ spec fn Finding.has_failed_on(self, bytes: [u8], log: [u8]) -> Bool {
 pub fn Finding.save(self, folder: Path) -> Path {
   // However far the shrinking got, the file has bytes on which the parser failed in this way.
   claim before save_unless_taken(_, bytes) {
-    bytes == @reproducer() and @has_failed_on(bytes, @log())
+    bytes == @reproducer().bytes and @has_failed_on(bytes, @reproducer().log)
   }
 
   // Another reproducer's note and log are left alone.
   claim before Finding.save_note_and_log(_, _, _) { last save_unless_taken returned true }
 
-  var name = @sighting().case.name(), number = 1
-  while not despite_suspension(() => save_unless_taken("{folder}/{name}.bin", @reproducer())) {
+  Reproducer { sighting, bytes, .. } = @reproducer()
+  var name = sighting.case.name(), number = 1
+  while not despite_suspension(() => save_unless_taken("{folder}/{name}.bin", bytes)) {
     number += 1
-    name = "{@sighting().case.name()}-{number}"
+    name = "{sighting.case.name()}-{number}"
   }
 
   despite_suspension(() => @save_note_and_log(folder, name))
@@ -161,11 +167,11 @@ pub fn Finding.save(self, folder: Path) -> Path {
 
 fn Finding.save_note_and_log(self, folder: Path, name: Str) {
   claim if succeeds {
-    any io.save(_, contents, _) returned _ { contents == @log() }
+    any io.save(_, contents, _) returned _ { contents == @reproducer().log }
   }
 
   // Each is tried even if the other can't be saved, since it may have an earlier run's to replace.
-  io.save("{folder}/{name}.log", @log()) catch e {
+  io.save("{folder}/{name}.log", @reproducer().log) catch e {
     io.save("{folder}/{name}.txt", @note())
     fail e
   }

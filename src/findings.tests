@@ -22,7 +22,7 @@ fn crash_on_case_1(seed: u64) -> Finding {
 // Saves the finding, and returns the reproducer and the note that are then on the disk.
 fn saved(finding: Finding) -> (List<u8>, Text) {
   io.make_folders("out")
-  :cases(seed, _) = finding.sighting().case.series else panic("it's a seed's case")
+  :cases(seed, _) = finding.reproducer().sighting.case.series else panic("it's a seed's case")
   bytes = io.read(finding.save("out"))
   (bytes, io.read_text("out/seed-{seed}-case-1.txt"))
 }
@@ -39,7 +39,9 @@ test "wherever shrinking stops, the parser has failed on what's saved, and wrote
     tried = copy finding.shrinker.candidate
     is_unrepeatable = tried == last_crash and not has_crashed
     if has_crashed { (last_crash, last_log) = (tried, "attach {at}") }
-    finding.report(saying("attach {at}", if has_crashed { crash.outcome } else { :rejected }))
+    finding.take_response(
+      saying("attach {at}", if has_crashed { crash.outcome } else { :rejected })
+    )
   }
 
   (bytes, note) = saved(finding)
@@ -51,9 +53,9 @@ test "wherever shrinking stops, the parser has failed on what's saved, and wrote
 
 test "a finding that is cut off keeps its last crash, and not the cut that was being tried" {
   var finding = crash_on_case_1(4)
-  finding.report(rejection)
+  finding.take_response(rejection)
   crashed = copy finding.shrinker.candidate
-  finding.report(crash)
+  finding.take_response(crash)
   expect finding.shrinker.candidate != crashed
 
   (bytes, note) = saved(finding)
@@ -64,17 +66,17 @@ test "a finding that is cut off keeps its last crash, and not the cut that was b
 test "a reproducer that was already there outlasts a power loss too" {
   finding = crash_on_case_1(4)
   io.make_folders("out")
-  io.save("out/seed-4-case-1.bin", finding.reproducer(), durable: false)
+  io.save("out/seed-4-case-1.bin", finding.reproducer().bytes, durable: false)
   file = finding.save("out")
   Disk.restart(each(0..9))
-  expect file.display() == "out/seed-4-case-1.bin" and io.read(file) == finding.reproducer()
+  expect file.display() == "out/seed-4-case-1.bin" and io.read(file) == finding.reproducer().bytes
 }
 
 test "a failure that stops repeating is saved whole, even after a cut seemed to keep it" {
   var finding = crash_on_case_1(4)
   original = generate(4, 1).bytes
-  finding.report(crash)
-  while not finding.shrinker.is_done() { finding.report(rejection) }
+  finding.take_response(crash)
+  while not finding.shrinker.is_done() { finding.take_response(rejection) }
   expect finding.shrinker.smallest.size < original.size
 
   expect saved(finding)

@@ -53,7 +53,7 @@ pub fn Shrinker.new(bytes: [u8], response: Response) -> Shrinker {
 pub fn Shrinker.is_done(self) -> Bool { @stage is :minimal | :unrepeatable }
 
 // Takes the parser's response to `candidate`.
-pub fn Shrinker.report(edit self, response: Response) {
+pub fn Shrinker.take_response(edit self, response: Response) {
   require not @is_done()
 
   // A descriptor takes the place of the smallest exactly when it fails in the same way.

@@ -8,7 +8,7 @@ fn silent(outcome: Outcome) -> Response { Response.new(outcome, []) }
 
 fn shrink(bytes: [u8], parser: fn([u8]) -> Outcome) -> Shrinker {
   var shrinker = Shrinker.new(bytes, silent(parser(bytes)))
-  while not shrinker.is_done() { shrinker.report(silent(parser(shrinker.candidate))) }
+  while not shrinker.is_done() { shrinker.take_response(silent(parser(shrinker.candidate))) }
   shrinker
 }
 
@@ -52,7 +52,7 @@ test "one crash doesn't shrink into another" {
 
 test "a failure that doesn't come again isn't called minimal" {
   var shrinker = Shrinker.new(keyboard(), silent(:hung))
-  while not shrinker.is_done() { shrinker.report(silent(:configured)) }
+  while not shrinker.is_done() { shrinker.take_response(silent(:configured)) }
   expect shrinker.stage == :unrepeatable and shrinker.smallest == keyboard()
 }
 
@@ -169,7 +169,7 @@ test "a descriptor isn't called minimal until every cut that keeps its label has
   var shrinker = Shrinker.new(bytes, silent(:hung)), tried = Set<List<u8>>()
   while shrinker.stage is :shrinking {
     tried.add(shrinker.candidate)
-    shrinker.report(silent(:rejected))
+    shrinker.take_response(silent(:rejected))
   }
 
   expect tried == Set.of(proposals.filter(smaller => label(smaller) == label(bytes)))
@@ -182,7 +182,7 @@ test "a reproducer keeps its case's signature, or its lack of one, and its label
   var shrinker = Shrinker.new(bytes, Response.new(:exited(1), copy logs[with_abc].bytes))
   while not shrinker.is_done() {
     log = logs[if shrinker.candidate.contains("abc") { with_abc } else { without_abc }]
-    shrinker.report(Response.new(:exited(1), copy log.bytes))
+    shrinker.take_response(Response.new(:exited(1), copy log.bytes))
   }
 
   expect shrinker.stage == :minimal and label(shrinker.smallest) == :bad_utf8
