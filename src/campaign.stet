@@ -5,6 +5,8 @@ import ./audit { Audit }
 import ./bus { Bus, Setup, with_bus }
 import ./findings { Finding, shrink_all }
 import ./pool { Address, Ledger }
+import ./report
+import ./saving
 import ./search { try_series }
 import ./series { Series }
 import ./stopwatch { despite_suspension }
@@ -28,7 +30,7 @@ pub fn run(setup: Setup, plan: Plan, folder: Path) -> Conclusion {
   }
 
   // A parser with a finding never passes, and one with none never fails.
-  claim if succeeds and result is not :trouble { (result is :failed) == (Finding.save called) }
+  claim if succeeds and result is not :trouble { (result is :failed) == (saving.save called) }
 
   // A run passes only if every case and all 18 checks were tried and passed.
   claim if succeeds and result is :passed { has_passed_all(plan) }
@@ -79,13 +81,13 @@ fn explore(edit bus: Bus, plan: Plan, edit found: List<Finding>) {
 
 // Prints and saves the findings, and returns whether all were saved.
 fn print_and_save(found: [Finding], folder: Path) -> Bool {
-  claim Finding.save.calls.size == found.size
-  claim result == (Finding.save never failed)
+  claim saving.save.calls.size == found.size
+  claim result == (saving.save never failed)
 
   var is_saved = true
   for finding in found {
-    Console.print(finding.summary())
-    file = finding.save(folder) catch e {
+    Console.print(report.summary(finding))
+    file = saving.save(finding, folder) catch e {
       Log.line("busfuzz: {e}")
       is_saved = false
       continue

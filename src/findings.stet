@@ -1,16 +1,12 @@
-// Turns the search's failures into minimal reproducers, and saves them.
-import codec
-import io
+// Turns the search's failures into minimal reproducers.
 import ./bus { Bus }
 import ./search { Failure, Sighting }
-import ./series { Tally }
 import ./shrinker { Shrinker, Stage }
-import ./stopwatch { despite_suspension }
 import ./verdict { Response, judge }
 
 // The shrinker works on one of the failure's sightings. The `flukes` before it didn't repeat.
 pub type Finding {
-  failure: Failure,
+  pub readonly failure: Failure,
   flukes: Size = 0,
   shrinker: Shrinker,
   is_attached: Bool = false,
@@ -77,9 +73,9 @@ pub fn shrink_all(edit findings: [Finding], edit bus: Bus) {
 
 // What a finding has to show: these bytes, shrunk from the sighting's case as far as `stage` says,
 // and what the parser wrote as it failed on them.
-data Reproducer { sighting: read Sighting, stage: Stage, bytes: [u8], log: [u8] }
+pub data Reproducer { sighting: read Sighting, stage: Stage, bytes: [u8], log: [u8] }
 
-fn Finding.reproducer(self) -> Reproducer {
+pub fn Finding.reproducer(self) -> Reproducer {
   claim if @shrinker.stage is :unrepeatable { result.bytes == @failure.sightings[0].case.bytes }
   claim if @shrinker.stage is not :unrepeatable { result.bytes == @shrinker.smallest }
 
@@ -94,112 +90,10 @@ fn Finding.reproducer(self) -> Reproducer {
   Reproducer { sighting, stage, bytes: @shrinker.smallest, log: @shrinker.log }
 }
 
-fn describe_shrinking(reproducer: Reproducer) -> Text {
-  case = reproducer.sighting.case
-  original = case.bytes.size.with_noun("byte", "bytes")
-  size = reproducer.bytes.size.with_commas()
-  match reproducer.stage {
-    :minimal if reproducer.bytes == case.bytes => "already minimal at {original}"
-    :minimal => "shrunk from {original} to {size}"
-    :shrinking | :confirming => "partly shrunk from {original} to {size}"
-    :unrepeatable => "left at {original}, since the failure didn't always repeat"
-  }
-}
-
-pub fn Finding.summary(self) -> Text {
-  Failure { verdict, sightings, cases: Tally { count, valid } } = @failure
-  reproducer = @reproducer()
-  Sighting { case, address, .. } = reproducer.sighting
-  var cases = case.series.counted(count)
-  if verdict.clue is :signature(_) { cases.add(" ({valid.with_commas()} valid)") }
-  which = if case.number == sightings[0].case.number { "first" } else { "such as" }
-  shrinking = describe_shrinking(reproducer)
-  "FAILED: {verdict.describe()}\n"
-    + "  {cases}, {which} {case.series.noun()} {case.number} at address {address}, {shrinking}"
-}
-
-fn Finding.note(self) -> Text {
-  reproducer = @reproducer()
-  Sighting { case, address, .. } = reproducer.sighting
-  var note = """
-    failure: {@failure.verdict.describe()}
-    {case.origin()}
-    address: {address}
-    reproducer: {describe_shrinking(reproducer)}
-    hex: {codec.hex(reproducer.bytes)}
-
-    """
-
-  // The first line doesn't give the label if it has a signature.
-  if @failure.verdict.clue is :signature(_) { note.add("label: {case.label.phrase}\n") }
-  note
-}
-
 // Whether the search or the shrinker was told that the parser failed in this way on those bytes, in
 // an attach with that log.
-spec fn Finding.has_failed_on(self, bytes: [u8], log: [u8]) -> Bool {
+pub spec fn Finding.has_failed_on(self, bytes: [u8], log: [u8]) -> Bool {
   first = @failure.sightings[0]
   (bytes == first.case.bytes and log == first.response.log)
     or @shrinker.failed_on.any(run => run.0 == bytes and run.1 == log)
-}
-
-// Saves the reproducer under the first name that no other has, and beside it its log and a note of
-// where it came from. Returns the reproducer's path.
-pub fn Finding.save(self, folder: Path) -> Path {
-  // However far the shrinking got, the file has bytes on which the parser failed in this way.
-  claim before save_unless_taken(_, bytes) {
-    bytes == @reproducer().bytes and @has_failed_on(bytes, @reproducer().log)
-  }
-
-  // Another reproducer's note and log are left alone.
-  claim before Finding.save_note_and_log(_, _, _) { last save_unless_taken returned true }
-
-  Reproducer { sighting, bytes, .. } = @reproducer()
-  var name = sighting.case.name(), number = 1
-  while not despite_suspension(() => save_unless_taken("{folder}/{name}.bin", bytes)) {
-    number += 1
-    name = "{sighting.case.name()}-{number}"
-  }
-
-  despite_suspension(() => @save_note_and_log(folder, name))
-  "{folder}/{name}.bin"
-}
-
-fn Finding.save_note_and_log(self, folder: Path, name: Str) {
-  claim if succeeds {
-    any io.save(_, contents, _) returned _ { contents == @reproducer().log }
-  }
-
-  // Each is tried even if the other can't be saved, since it may have an earlier run's to replace.
-  io.save("{folder}/{name}.log", @reproducer().log) catch e {
-    io.save("{folder}/{name}.txt", @note())
-    fail e
-  }
-
-  io.save("{folder}/{name}.txt", @note())
-}
-
-// Returns whether the file now has these bytes. It's left as it was if it has any others.
-fn save_unless_taken(file: Path, bytes: [u8]) -> Bool {
-  claim before io.save_new(path, saved, _) { identical(path, file) and saved == bytes }
-  claim if succeeds and result {
-    io.save_new returned _ or any io.read(_, _) returned earlier { earlier == bytes }
-  }
-
-  io.save_new(file, bytes) catch io.Error { reason: :exists, .. } {
-    // What can't be read may be another reproducer, and the next name costs nothing.
-    is_same = has_contents(file, bytes) catch _ { false }
-    if not is_same { return false }
-
-    // Whoever wrote it may not have made it last.
-    io.sync(file)
-  }
-
-  true
-}
-
-fn has_contents(file: Path, bytes: [u8]) -> Bool {
-  // Reading a pipe could wait forever, and a file of another size may be huge.
-  stat = io.stat(file) else return false
-  stat.kind is :file and stat.size == bytes.size and io.read(file) == bytes
 }

@@ -1,6 +1,9 @@
+import codec
+import io
 import system { FakeDisk }
 import ./generator { generate }
-import ./series { case_of }
+import ./saving
+import ./series { Tally, case_of }
 import ./verdict { Outcome, judge }
 
 with Fs, Disk, FileInfo, FileControl = FakeDisk.new()
@@ -23,7 +26,7 @@ fn crash_on_case_1(seed: u64) -> Finding {
 fn saved(finding: Finding) -> (List<u8>, Text) {
   io.make_folders("out")
   :cases(seed, _) = finding.reproducer().sighting.case.series else panic("it's a seed's case")
-  bytes = io.read(finding.save("out"))
+  bytes = io.read(saving.save(finding, "out"))
   (bytes, io.read_text("out/seed-{seed}-case-1.txt"))
 }
 
@@ -67,7 +70,7 @@ test "a reproducer that was already there outlasts a power loss too" {
   finding = crash_on_case_1(4)
   io.make_folders("out")
   io.save("out/seed-4-case-1.bin", finding.reproducer().bytes, durable: false)
-  file = finding.save("out")
+  file = saving.save(finding, "out")
   Disk.restart(each(0..9))
   expect file.display() == "out/seed-4-case-1.bin" and io.read(file) == finding.reproducer().bytes
 }

@@ -7,10 +7,10 @@ import system { Stdout }
 import ./audit { Audit }
 import ./bus { Setup, with_bus }
 import ./campaign { Conclusion, Plan }
-import ./findings
 import ./generator { CaseNumber }
 import ./parsers { Parser }
 import ./pool { Address, Ledger }
+import ./saving
 import ./stopwatch { despite_suspension }
 import ./verdict { Response }
 
@@ -24,7 +24,7 @@ claim before bus.Bus.attach(_, _, _, _) { bus.Bus.wait never failed }
 claim never uses exec.start except [bus.Bus.attach]
 
 // The fuzzer never replaces or removes a reproducer. Only a note or a log may take a file's place.
-claim never uses io.save except [findings.Finding.save_note_and_log]
+claim never uses io.save except [saving.save_note_and_log]
 
 claim never uses files except [
   files.read,
